@@ -1,0 +1,71 @@
+// What a worker remembers at one moment, which is also what a save holds.
+//
+// A sender numbers its messages to each receiver 1, 2, 3 and so on. So one count says what it has
+// sent, although the messages may arrive in any order.
+
+// The messages that have been received from one sender.
+pub type Inbox {
+  pub readonly highest: Size = 0,
+  pub readonly highest_name: Text = "",  // This is only used to explain a rollback.
+  gaps: Set<Int> = Set(),                // These were overtaken, and haven't arrived yet.
+}
+  claim every gap in @gaps { 1 <= gap < @highest }
+
+pub fn Inbox.new() -> Inbox {
+  claim result.highest == 0
+
+  Inbox {}
+}
+
+pub fn Inbox.has(self, number: Int) -> Bool { 1 <= number <= @highest and not @gaps.has(number) }
+
+pub fn Inbox.add(edit self, number: Size, name: Str) {
+  require number >= 1
+
+  // The inbox gains this message, and neither gains nor loses any other.
+  claim every other: Int { @has(other) == (other == number or (old self).has(other)) }
+
+  if number <= @highest {
+    _ = @gaps.swap_remove(number)
+    return
+  }
+
+  for overtaken in @highest + 1..number { @gaps.add(overtaken) }
+  @highest = number
+  @highest_name = name
+}
+
+// Lists the messages that haven't arrived, in order, if the sender has sent this many.
+pub fn Inbox.missing(self, sent: Size) -> List<Int> {
+  require @highest <= sent
+  claim every number: Int {
+    result.has(number) == (1 <= number <= sent and not @has(number))
+  }
+
+  var numbers = @gaps.keys().sorted()
+  for number in @highest + 1..sent + 1 { numbers.push(number) }
+  numbers
+}
+
+// `highest` is all that recovery has to look at. It's above a sender's count just when the inbox
+// has a message that the sender hasn't sent.
+pub proof fn highest_reveals_unsent_messages(inbox: Inbox, sent: Size) {
+  claim (inbox.highest > sent) == any number: Int { inbox.has(number) and number > sent }
+
+  prove if inbox.highest > sent { inbox.has(inbox.highest) }
+}
+
+// Both lists have an item for each worker.
+pub data State {
+  steps: Size,  // This counts the messages sent and received.
+  sent: List<Size>,
+  inboxes: List<Inbox>,
+}
+
+pub fn State.new(worker_count: Size) -> State {
+  State {
+    steps: 0,
+    sent: List.filled(worker_count, 0),
+    inboxes: List.filled(worker_count, Inbox.new()),
+  }
+}
