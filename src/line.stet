@@ -1,0 +1,212 @@
+// Finds the recovery line: the latest state for each worker in which nobody has received a message
+// that hasn't been sent.
+import ./state { State }
+
+part proofs/line
+
+// The states that a worker could continue from, oldest first. These are its saves, and then its
+// present state if it has done anything since the last of them.
+pub data History { states: List<State>, save_count: Size }
+
+// For each worker, a position in its history.
+pub type Line = List<Size>
+
+// One step back. The receiver can't use a state, because that has received a message which the
+// sender hasn't sent in the latest state that's left to it.
+pub data Dependency { receiver: Size, ruled_out: Size, sender: Size, sender_at: Size }
+
+pub data Trace { line: Line, dependencies: List<Dependency> }
+
+// The highest number that a worker has received from a sender, at a position in its history.
+spec fn heard(histories: [History], receiver: Int, at: Int, sender: Int) -> Int {
+  history = histories.get(receiver) else return 0
+  then = history.states.get(at) else return 0
+  inbox = then.inboxes.get(sender) else return 0
+  inbox.highest
+}
+
+spec fn sent(histories: [History], sender: Int, at: Int, receiver: Int) -> Int {
+  history = histories.get(sender) else return 0
+  then = history.states.get(at) else return 0
+  then.sent.get(receiver) else 0
+}
+
+// A worker's counts only grow along its history.
+spec fn only_grows(histories: [History]) -> Bool {
+  every worker in 0..histories.size {
+    every other in 0..histories.size {
+      every later in 0..histories[worker].states.size {
+        every earlier in 0..later {
+          heard(histories, worker, earlier, other) <= heard(histories, worker, later, other)
+            and sent(histories, worker, earlier, other) <= sent(histories, worker, later, other)
+        }
+      }
+    }
+  }
+}
+
+spec fn is_line(histories: [History], line: [Size]) -> Bool {
+  line.size == histories.size
+    and every worker in 0..line.size { line[worker] < histories[worker].states.size }
+}
+
+// Nobody on the line has received more from this sender than it has sent.
+spec fn has_no_orphans_from(histories: [History], line: [Size], sender: Int) -> Bool {
+  0 <= sender < line.size and every receiver in 0..line.size {
+    heard(histories, receiver, line[receiver], sender)
+      <= sent(histories, sender, line[sender], receiver)
+  }
+}
+
+spec fn is_compatible(histories: [History], line: [Size]) -> Bool {
+  is_line(histories, line)
+    and every sender in 0..line.size { has_no_orphans_from(histories, line, sender) }
+}
+
+spec fn is_no_later(line: [Size], limit: [Size]) -> Bool {
+  line.size == limit.size and every worker in 0..line.size { line[worker] <= limit[worker] }
+}
+
+// No compatible line is later for any worker.
+spec fn is_recovery_line(histories: [History], line: [Size]) -> Bool {
+  is_compatible(histories, line) and every other: Line {
+    if is_compatible(histories, other) { is_no_later(other, line) }
+  }
+}
+
+// Every compatible line that's within the limit is within this one too.
+spec fn is_forced(histories: [History], limit: [Size], line: [Size]) -> Bool {
+  every other: Line {
+    if is_compatible(histories, other) and is_no_later(other, limit) { is_no_later(other, line) }
+  }
+}
+
+// The dependency is real: the receiver has a message there that the sender hasn't sent.
+spec fn is_orphan(histories: [History], step: Dependency) -> Bool {
+  heard(histories, step.receiver, step.ruled_out, step.sender)
+    > sent(histories, step.sender, step.sender_at, step.receiver)
+}
+
+// Each reason is true, and names a state of the sender's that's no earlier than the line.
+spec fn is_truthful(histories: [History], line: [Size], steps: [Dependency]) -> Bool {
+  every step in steps {
+    is_orphan(histories, step) and step.sender < line.size and line[step.sender] <= step.sender_at
+  }
+}
+
+// Everyone's history, as gathered while all the workers are paused.
+pub type Survey { pub readonly histories: List<History> }
+  claim every history in @histories { 1 <= history.save_count <= history.states.size }
+  claim only_grows(@histories)
+
+// Returns none unless every worker has a save, and its counts only grow.
+pub fn Survey.of(take histories: List<History>) -> Survey? {
+  claim if result is some(survey) { identical(survey.histories, old histories) }
+
+  if not histories.all(history => is_well_formed(history, histories.size)) { return none }
+  proof growth_adds_up(histories)
+  Survey { histories }
+}
+
+fn is_well_formed(history: History, worker_count: Size) -> Bool {
+  states = history.states
+  1 <= history.save_count <= states.size
+    and states.all(then => then.sent.size == worker_count and then.inboxes.size == worker_count)
+    and every at in 1..states.size {
+      every other in 0..worker_count {
+        states[at - 1].sent[other] <= states[at].sent[other]
+          and states[at - 1].inboxes[other].highest <= states[at].inboxes[other].highest
+      }
+    }
+}
+
+// Starts from everyone's latest state, and steps back until the states are compatible.
+pub fn Survey.recovery_line(self) -> Trace? {
+  // The states are compatible, and nobody could be any later.
+  claim if result is some(trace) { is_recovery_line(@histories, trace.line) }
+
+  // Every reason that it gives for a rollback is true.
+  claim if result is some(trace) { is_truthful(@histories, trace.line, trace.dependencies) }
+
+  // It only gives up if no states are compatible.
+  claim if result is none {
+    every line: Line { not is_compatible(@histories, line) }
+  }
+
+  latest: Line = @histories.map(history => history.states.size - 1)
+  @settle(latest, List.filled_by(latest.size, worker => worker))
+}
+
+// Steps back from the limit. Only the suspects may have had a message received that they haven't
+// sent, and a worker that steps back becomes a suspect itself.
+fn Survey.settle(self, limit: [Size], suspects: [Size]) -> Trace? {
+  proved require is_line(@histories, limit)
+  proved require every sender in 0..limit.size {
+    suspects.has(sender) or has_no_orphans_from(@histories, limit, sender)
+  }
+
+  claim if result is some(trace) {
+    is_compatible(@histories, trace.line)
+      and is_no_later(trace.line, limit)
+      and is_forced(@histories, limit, trace.line)
+      and is_truthful(@histories, trace.line, trace.dependencies)
+  }
+
+  claim if result is none {
+    every line: Line {
+      not (is_compatible(@histories, line) and is_no_later(line, limit))
+    }
+  }
+
+  var line = copy limit, queue = copy suspects, dependencies = List<Dependency>()
+  var next: Size = 0
+  while next < queue.size {
+    invariant is_line(@histories, line) and is_no_later(line, limit)
+    invariant is_forced(@histories, limit, line)
+    invariant is_truthful(@histories, line, dependencies)
+    invariant next <= queue.size
+    invariant every worker in 0..line.size {
+      queue[next..].has(worker) or has_no_orphans_from(@histories, line, worker)
+    }
+
+    sender = queue[next]
+    if @find_orphan(line, sender) is some(receiver) {
+      if line[receiver] == 0 { return none }
+      dependencies.push(Dependency {
+        receiver,
+        ruled_out: line[receiver],
+        sender,
+        sender_at: line[sender],
+      })
+
+      line[receiver] -= 1
+      queue.push(receiver)
+    } else {
+      next += 1
+    }
+  }
+
+  Trace { line, dependencies }
+}
+
+// Finds a worker that has received a message which the sender hasn't sent.
+fn Survey.find_orphan(self, line: [Size], sender: Size) -> Size? {
+  proved require is_line(@histories, line)
+  claim if result is some(receiver) {
+    receiver < line.size
+      and sender < line.size
+      and heard(@histories, receiver, line[receiver], sender)
+        > sent(@histories, sender, line[sender], receiver)
+  } else {
+    has_no_orphans_from(@histories, line, sender)
+  }
+
+  counts = @histories[sender].states[line[sender]].sent
+  for receiver, at in line {
+    if @histories[receiver].states[at].inboxes[sender].highest > counts[receiver] {
+      return receiver
+    }
+  }
+
+  none
+}
