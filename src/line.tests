@@ -44,3 +44,17 @@ test "a history that shrinks, or has no save, is refused" {
   expect Survey.of([pair_history(0, [(1, 0), (0, 0)], 2), other]) is none
   expect Survey.of([pair_history(0, [(0, 0)], 0), other]) is none
 }
+
+test "a save between two that are needed may be useless" {
+  // The second worker sent early, and would lose that in a crash. The first worker's third save
+  // is needed for its own crash, and its first for the other's, but its second never is.
+  survey =
+    pair_survey(pair_history(0, [(0, 0), (0, 1), (1, 1)], 3), pair_history(1, [(0, 0), (1, 0)], 1))
+  expect survey.plan() == Plan { line: [2, 1], dependencies: [], fallbacks: [[2, 1], [0, 0]] }
+}
+
+test "even a worker's newest save may be useless" {
+  survey =
+    pair_survey(pair_history(0, [(0, 0), (0, 1), (1, 1)], 2), pair_history(1, [(0, 0), (1, 1)], 1))
+  expect survey.plan()?.fallbacks == [[0, 0], [0, 0]]
+}

@@ -1,0 +1,185 @@
+// Why the fallbacks cover every later recovery.
+//
+// Say that a worker is *thrown back* if the later line puts it on one of today's saves. Move each
+// such worker to the earliest save that it has on the fallback of any thrown-back worker. That's no
+// earlier than it was, and the result is compatible. But the later line is the latest compatible
+// one, so nobody moved, and each was on a fallback already.
+part of line
+
+spec fn is_thrown_back(histories: [History], line: [Size], later: [Size], worker: Int) -> Bool {
+  0 <= worker < later.size and later[worker] < saves_left(histories, line, worker)
+}
+
+spec fn position_on(fallbacks: [Line], crashed: Int, worker: Int) -> Size {
+  fallback = fallbacks.get(crashed) else return 0
+  fallback.get(worker) else 0
+}
+
+// Of the worker and the first `count` that are thrown back, whose crash sends the worker furthest.
+spec fn worst_crash(
+  histories: [History],
+  line: [Size],
+  fallbacks: [Line],
+  later: [Size],
+  worker: Int,
+  count: Int,
+) -> Int {
+  claim result == worker or is_thrown_back(histories, line, later, result)
+  claim every crashed in 0..count {
+    if is_thrown_back(histories, line, later, crashed) {
+      position_on(fallbacks, result, worker) <= position_on(fallbacks, crashed, worker)
+    }
+  }
+
+  if count <= 0 { return worker }
+  worst = worst_crash(histories, line, fallbacks, later, worker, count - 1)
+  is_worse = is_thrown_back(histories, line, later, count - 1)
+    and position_on(fallbacks, count - 1, worker) < position_on(fallbacks, worst, worker)
+  if is_worse { count - 1 } else { worst }
+}
+
+// The later line, with everyone who isn't thrown back put on today's line, is compatible today.
+proof fn today_is_compatible(
+  histories: [History],
+  line: [Size],
+  future: [History],
+  later: [Size],
+  today: [Size],
+) {
+  require only_grows(histories), is_compatible(histories, line)
+  require is_future(histories, line, future), is_compatible(future, later)
+  require today.size == line.size
+  require every worker in 0..line.size {
+    today[worker]
+      == if is_thrown_back(histories, line, later, worker) { later[worker] } else { line[worker] }
+  }
+
+  claim is_compatible(histories, today) and is_no_later(today, line)
+
+  prove every sender in 0..line.size {
+    every receiver in 0..line.size {
+      heard(histories, receiver, today[receiver], sender)
+        <= sent(histories, sender, today[sender], receiver)
+    }
+  } by {
+    prove has_no_orphans_from(histories, line, sender)
+    prove has_no_orphans_from(future, later, sender)
+    prove heard(histories, receiver, today[receiver], sender)
+      <= heard(future, receiver, later[receiver], sender)
+    prove heard(histories, receiver, today[receiver], sender)
+      <= heard(histories, receiver, line[receiver], sender)
+  }
+}
+
+// The later line stays compatible if each thrown-back worker moves up to its worst fallback.
+proof fn moved_is_compatible(
+  histories: [History],
+  line: [Size],
+  fallbacks: [Line],
+  future: [History],
+  later: [Size],
+  moved: [Size],
+) {
+  require only_grows(histories), is_compatible(histories, line)
+  require is_future(histories, line, future), is_compatible(future, later)
+  require moved.size == line.size, fallbacks.size == line.size
+  require every fallback in fallbacks { is_compatible(histories, fallback) }
+  require every worker in 0..line.size {
+    if is_thrown_back(histories, line, later, worker) {
+      spec worst = worst_crash(histories, line, fallbacks, later, worker, line.size)
+      later[worker] <= moved[worker] < saves_left(histories, line, worker)
+        and moved[worker] == position_on(fallbacks, worst, worker)
+    } else {
+      moved[worker] == later[worker]
+    }
+  }
+
+  claim is_compatible(future, moved)
+
+  prove every sender in 0..line.size {
+    every receiver in 0..line.size {
+      heard(future, receiver, moved[receiver], sender)
+        <= sent(future, sender, moved[sender], receiver)
+    }
+  } by {
+    prove has_no_orphans_from(histories, line, sender)
+    prove has_no_orphans_from(future, later, sender)
+    if not is_thrown_back(histories, line, later, receiver) {
+      prove sent(future, sender, later[sender], receiver)
+        <= sent(future, sender, moved[sender], receiver)
+    } else if is_thrown_back(histories, line, later, sender) {
+      spec worst = worst_crash(histories, line, fallbacks, later, sender, line.size)
+      prove has_no_orphans_from(histories, fallbacks[worst], sender)
+      prove moved[receiver] <= position_on(fallbacks, worst, receiver)
+      prove heard(histories, receiver, moved[receiver], sender)
+        <= heard(histories, receiver, fallbacks[worst][receiver], sender)
+    } else {
+      prove heard(histories, receiver, moved[receiver], sender)
+        <= heard(histories, receiver, line[receiver], sender)
+    }
+  }
+}
+
+proof fn fallbacks_cover(
+  histories: [History],
+  line: [Size],
+  fallbacks: [Line],
+  future: [History],
+  later: [Size],
+) {
+  require only_grows(histories), is_compatible(histories, line)
+  require line.size <= 1 << 48, fallbacks.size == line.size
+  require every crashed, fallback in fallbacks { is_fallback(histories, line, crashed, fallback) }
+  require is_future(histories, line, future), is_recovery_line(future, later)
+  claim is_covered(histories, line, fallbacks, later)
+
+  spec today = range_list(0, line.size)
+    .map(worker => if is_thrown_back(histories, line, later, worker) {
+      later[worker]
+    } else {
+      line[worker]
+    })
+
+  today_is_compatible(histories, line, future, later, today)
+  prove every crashed in 0..line.size {
+    if is_thrown_back(histories, line, later, crashed) { is_no_later(today, fallbacks[crashed]) }
+  } by {
+    prove is_fallback(histories, line, crashed, fallbacks[crashed])
+    prove survives_crash(histories, line, crashed, today)
+  }
+
+  spec moved = range_list(0, line.size)
+    .map(worker => if is_thrown_back(histories, line, later, worker) {
+      position_on(
+        fallbacks,
+        worst_crash(histories, line, fallbacks, later, worker, line.size),
+        worker,
+      )
+    } else {
+      later[worker]
+    })
+
+  prove every worker in 0..line.size {
+    if is_thrown_back(histories, line, later, worker) {
+      later[worker] <= moved[worker] < saves_left(histories, line, worker)
+    }
+  } by {
+    spec worst = worst_crash(histories, line, fallbacks, later, worker, line.size)
+    prove is_no_later(today, fallbacks[worst])
+    prove today[worker] <= moved[worker]
+    prove is_fallback(histories, line, worker, fallbacks[worker])
+    prove moved[worker] <= position_on(fallbacks, worker, worker)
+  }
+
+  moved_is_compatible(histories, line, fallbacks, future, later, moved)
+  prove is_no_later(moved, later)
+  prove every worker in 0..line.size {
+    if is_thrown_back(histories, line, later, worker) {
+      any fallback in fallbacks { fallback.get(worker) == later[worker] }
+    }
+  } by {
+    spec worst = worst_crash(histories, line, fallbacks, later, worker, line.size)
+    prove moved[worker] == later[worker]
+    prove fallbacks[worst].get(worker) == later[worker]
+  }
+}
