@@ -1,0 +1,160 @@
+// One worker's own data: its messages, its saves, and going back to one of them.
+import ./line { History }
+import ./state { Inbox, State }
+
+pub data Message {
+  name: Text,
+  from: Size,
+  to: Size,
+  number: Size,  // A sender uses a number again after a rollback, but in a new incarnation.
+  incarnation: Size,
+}
+
+pub type Receipt =
+  | accepted
+  | duplicate
+  | outdated  // The sender has rolled back since. If the message still stands, it was resent.
+
+pub data Save { name: Text, state: State }
+
+pub const first_save = "start"
+
+pub type Worker {
+  pub readonly id: Size,
+  // These are on storage, and survive a crash.
+  pub readonly saves: List<Save>,
+  pub readonly incarnation: Size,  // This counts the worker's rollbacks.
+  log: List<List<Text>>,  // The messages sent to each worker. Only those before a save survive.
+  // These are in memory.
+  pub readonly present: State,
+  pub readonly known_incarnations: List<Size>,  // This is empty from a crash until it resumes.
+}
+  // A worker never takes back a message without starting a new incarnation, and never returns to
+  // an old one. So a message from abandoned work always carries an old incarnation.
+  claim every method {
+    @incarnation > old @incarnation
+      or (@incarnation == old @incarnation and extends(old @log, @log))
+  }
+
+spec fn extends(before: [List<Text>], after: [List<Text>]) -> Bool {
+  before.size == after.size and every to in 0..before.size { before[to].is_prefix_of(after[to]) }
+}
+
+pub fn Worker.new(id: Size, worker_count: Size) -> Worker {
+  present = State.new(worker_count)
+  Worker {
+    id,
+    saves: [Save { name: first_save, state: present }],
+    incarnation: 0,
+    log: List.filled(worker_count, List<Text>()),
+    present,
+    known_incarnations: List.filled(worker_count, 0),
+  }
+}
+
+pub fn Worker.send(edit self, name: Str, to: Size) -> Message {
+  claim result.incarnation == @incarnation and result.number == @present.sent[to]
+
+  @log[to].push(name)
+  @present.sent[to] += 1
+  @present.steps += 1
+  @message(to, @present.sent[to])
+}
+
+fn Worker.message(self, to: Size, number: Int) -> Message {
+  Message { name: @log[to][number - 1], from: @id, to, number, incarnation: @incarnation }
+}
+
+pub fn Worker.receive(edit self, message: Message) -> Receipt {
+  require message.from < @present.inboxes.size
+
+  // A message is accepted just if it's new, and from the sender's latest known incarnation.
+  claim (result == :accepted)
+    == (@known_incarnations.get(message.from) == message.incarnation
+      and not (old @present).inboxes[message.from].has(message.number))
+  claim if result == :accepted {
+    @present.inboxes[message.from].has(message.number)
+  } else {
+    identical(self, old self)
+  }
+
+  if @known_incarnations.get(message.from) != message.incarnation { return :outdated }
+  if @present.inboxes[message.from].has(message.number) { return :duplicate }
+  @present.inboxes[message.from].add(message.number, message.name)
+  @present.steps += 1
+  :accepted
+}
+
+pub fn Worker.save(edit self, name: Str) { @saves.push(Save { name, state: @present }) }
+
+fn Worker.has_unsaved_work(self) -> Bool { @present.steps > @saves[@saves.size - 1].state.steps }
+
+pub fn Worker.history(self) -> History {
+  var states = @saves.map(save => save.state)
+  if @has_unsaved_work() { states.push(@present) }
+  History { states, save_count: @saves.size }
+}
+
+// Loses all that's in memory, and starts from the newest save.
+pub fn Worker.restart(edit self) {
+  claim @incarnation > old @incarnation
+
+  @known_incarnations.clear()
+  @restore(@saves.size - 1)
+}
+
+// Goes to a position in its history. The last one is where it is already.
+pub fn Worker.go_to(edit self, position: Size) {
+  latest = if @has_unsaved_work() { @saves.size } else { @saves.size - 1 }
+  if position != latest { @restore(position) }
+}
+
+fn Worker.restore(edit self, position: Size) {
+  claim identical(@present, (old @saves)[position].state)
+  claim identical(@saves, (old @saves)[..position + 1])
+  claim @incarnation > old @incarnation
+
+  @present = @saves[position].state
+  @saves.truncate(position + 1)
+  for to, count in @present.sent { @log[to].truncate(count) }
+  @incarnation += 1
+}
+
+// Discards every save but those at these positions, and returns the names of those it discarded.
+pub fn Worker.keep_only(edit self, positions: [Size]) -> List<Text> {
+  claim every position in positions {
+    if position < (old @saves).size {
+      any save in @saves { identical(save, (old @saves)[position]) }
+    }
+  }
+
+  var kept = List<Save>(), discarded = List<Text>()
+  for position, save in @saves {
+    if positions.has(position) { kept.push(save) } else { discarded.push(save.name) }
+  }
+
+  @saves = kept
+  discarded
+}
+
+// Learns everyone's incarnation after a recovery, and what each has received from this worker.
+// Returns the messages to send again. If nobody has rolled back, those in flight are still good.
+pub fn Worker.resume(edit self, incarnations: [Size], inboxes: [Inbox]) -> List<Message> {
+  claim @known_incarnations == incarnations
+
+  if @known_incarnations == incarnations { return [] }
+  @known_incarnations = copy incarnations
+  var resent = List<Message>()
+  for to, inbox in inboxes { resent.append(@in_flight(to, inbox)) }
+  resent
+}
+
+fn Worker.in_flight(self, to: Size, inbox: Inbox) -> List<Message> {
+  // These are just the messages that have been sent and not received.
+  claim every number: Int {
+    (any message in result { message.number == number })
+      == (1 <= number <= @present.sent[to] and not inbox.has(number))
+  }
+
+  inbox.missing(@present.sent[to]).map(number => @message(to, number))
+}

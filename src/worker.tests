@@ -1,0 +1,55 @@
+fn resume_both(edit ann: Worker, edit bob: Worker) -> List<Message> {
+  incarnations = [ann.incarnation, bob.incarnation]
+  ann.resume(incarnations, [ann.present.inboxes[0], bob.present.inboxes[0]])
+    + bob.resume(incarnations, [ann.present.inboxes[1], bob.present.inboxes[1]])
+}
+
+test "a message is only counted once" {
+  var ann = Worker.new(0, 2), bob = Worker.new(1, 2)
+  message = ann.send("m1", 1)
+  expect bob.receive(message) == :accepted
+  expect bob.receive(message) == :duplicate
+  expect bob.present.steps == 1
+}
+
+test "an abandoned message isn't taken for the new one that has its number" {
+  var ann = Worker.new(0, 2), bob = Worker.new(1, 2)
+  abandoned = ann.send("m1", 1)
+  ann.restart()
+  expect resume_both(edit ann, edit bob).is_empty()
+  replacement = ann.send("m2", 1)
+  expect replacement.number == abandoned.number
+  expect bob.receive(abandoned) == :outdated
+  expect bob.receive(replacement) == :accepted
+}
+
+test "what a receiver forgets is resent, and what it saved isn't" {
+  var ann = Worker.new(0, 2), bob = Worker.new(1, 2)
+  messages = ["m1", "m2", "m3"].map(name => ann.send(name, 1))
+  _ = bob.receive(messages[1])
+  bob.save("b1")
+  _ = bob.receive(messages[0])
+  bob.restart()
+  expect resume_both(edit ann, edit bob).map(message => message.name) == ["m1", "m3"]
+}
+
+test "nothing is resent if nobody rolled back" {
+  var ann = Worker.new(0, 2), bob = Worker.new(1, 2)
+  _ = ann.send("m1", 1)
+  ann.go_to(1)
+  bob.go_to(0)
+  expect resume_both(edit ann, edit bob).is_empty()
+}
+
+test "going back drops the later saves, and discarding keeps those that are named" {
+  var ann = Worker.new(0, 2)
+  for name in ["a1", "a2", "a3"] {
+    _ = ann.send("before {name}", 1)
+    ann.save(name)
+  }
+
+  ann.go_to(2)
+  expect ann.present.sent == [0, 2]
+  expect ann.keep_only([2, 0, 2]) == ["a1"]
+  expect ann.saves.map(save => save.name) == ["start", "a2"]
+}
