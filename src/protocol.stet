@@ -1,0 +1,40 @@
+// What the nodes say to each other during a round of recovery.
+//
+// A round's leader asks everyone, itself included, to pause, then to restore, and then to resume.
+// It waits for all the replies to each request before it makes the next. So nobody does new work
+// until everyone is on the recovery line.
+import ./line { History }
+import ./state { Inbox }
+
+// If rounds overlap, every node follows the highest.
+pub data Round { number: Size, leader: Size }
+
+pub Round is Ordered
+
+pub data Packet { from: Size, to: Size, round: Round, body: Body }
+
+pub type Body = request(Request) | reply(Reply)
+pub type Request = pause | restore(Order) | resume(Briefing)
+pub type Reply = paused(Report) | restored(Standing) | resumed
+
+pub data Report { history: History, save_names: List<Text> }
+
+// These are positions in the history that the node reported.
+pub data Order {
+  position: Size,
+  fallbacks: List<Size>,  // For each worker, where this one would go if that one crashed next.
+}
+
+pub data Standing { incarnation: Size, inboxes: List<Inbox> }
+
+// Each worker's incarnation, and what each has received from the node that this goes to.
+pub data Briefing { incarnations: List<Size>, inboxes: List<Inbox> }
+
+// Why a worker has to go further back: it has received a message that the sender hasn't sent.
+pub data Reason {
+  receiver: Size,
+  ruled_out: Text?,  // This is a save's name, or none for the receiver's unsaved work.
+  message: Text,
+  sender: Size,
+  sender_save: Text,
+}
