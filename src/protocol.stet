@@ -17,6 +17,17 @@ pub type Body = request(Request) | reply(Reply)
 pub type Request = pause | restore(Order) | resume(Briefing)
 pub type Reply = paused(Report) | restored(Standing) | resumed
 
+pub fn Body.kind(self) -> Text {
+  match self {
+    :request(:pause) => "pause"
+    :request(:restore(_)) => "restore"
+    :request(:resume(_)) => "resume"
+    :reply(:paused(_)) => "paused"
+    :reply(:restored(_)) => "restored"
+    :reply(:resumed) => "resumed"
+  }
+}
+
 pub data Report { history: History, save_names: List<Text> }
 
 // These are positions in the history that the node reported.

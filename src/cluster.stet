@@ -1,0 +1,153 @@
+// Runs the nodes on the simulated network, and watches what they do. It decides nothing for them.
+import ./network { Network }
+import ./node { Effect, KeptSave, Node }
+import ./protocol { Packet, Reason, Round }
+import ./worker { Message, Receipt }
+
+// Something that starts a round, at a number of ticks into an incident.
+pub data Trigger { worker: Size, cause: Cause, tick: u32 }
+pub type Cause = crash | tidy
+
+pub type Step = sent(Text) | received(Text) | saved(Text)
+
+pub data Event { tick: Int, worker: Size, what: Happening }
+
+pub type Happening =
+  | restarted(save: Text)
+  | traced(List<Reason>)
+  | transmitted(kind: Text, to: Size, round: Round, is_lost: Bool)
+
+// Where an incident left one worker.
+pub data Fate {
+  restored: Text? = none,  // This is the save that it went back to, if it did.
+  undone: List<Step> = [],
+  resent: List<Message> = [],
+  kept: List<KeptSave> = [],
+  discarded: List<Text> = [],
+}
+
+pub data Incident { events: List<Event>, fates: List<Fate> }
+
+pub type Cluster {
+  pub readonly nodes: List<Node>,
+  network: Network,
+  // The script says when the workers' own messages arrive. Until then, each copy waits here.
+  waiting: Map<Text, List<Message>> = Map(),
+  // These are the observer's notes, for the explanation. No node reads them.
+  diaries: List<List<Step>>,
+  abandoned: Set<Text> = Set(),
+}
+
+pub fn Cluster.new(worker_count: Size, take network: Network) -> Cluster {
+  Cluster {
+    nodes: List.filled_by(worker_count, id => Node.new(id, worker_count)),
+    network,
+    diaries: List.filled_by(worker_count, _ => [Step.saved(worker.first_save)]),
+  }
+}
+
+pub fn Cluster.send(edit self, from: Size, name: Str, to: Size) {
+  @waiting[name] = [@nodes[from].send(name, to)]
+  @diaries[from].push(:sent(name))
+}
+
+pub fn Cluster.save(edit self, owner: Size, name: Str) {
+  @nodes[owner].save(name)
+  @diaries[owner].push(:saved(name))
+}
+
+// Delivers each waiting copy of a message, oldest first, and returns what became of them.
+pub fn Cluster.deliver(edit self, name: Str) -> List<Receipt> {
+  var receipts = List<Receipt>()
+  for message in @waiting.swap_remove(name) else [] {
+    receipt = @nodes[message.to].receive(message) else panic("an incident ends with all at work")
+    if receipt is :accepted { @diaries[message.to].push(:received(name)) }
+    receipts.push(receipt)
+  }
+
+  receipts
+}
+
+pub fn Cluster.is_abandoned(self, name: Str) -> Bool { @abandoned.has(name) }
+
+// Fires each trigger at its tick, and runs until the nodes are at work and the network is quiet.
+pub fn Cluster.run_incident(edit self, triggers: [Trigger]) -> Incident {
+  incarnations = @nodes.map(each => each.worker.incarnation)
+  var incident = Incident { events: [], fates: List.filled(@nodes.size, Fate {}) }
+  var now = 0
+  for trigger in triggers.sorted_by(each => each.tick) {
+    while now < trigger.tick and not @is_quiet() { @advance(edit now, edit incident) }
+    now = trigger.tick
+    effects = match trigger.cause {
+      :crash => @nodes[trigger.worker].restart()
+      :tidy => @nodes[trigger.worker].start_round()
+    }
+
+    @carry_out(now, trigger.worker, effects, edit incident)
+  }
+
+  while not @is_quiet() { @advance(edit now, edit incident) }
+  for id, incarnation in incarnations { @sum_up(id, incarnation, edit incident.fates[id]) }
+  incident
+}
+
+fn Cluster.is_quiet(self) -> Bool { @network.is_empty() and @nodes.all(each => each.is_idle()) }
+
+fn Cluster.advance(edit self, edit now: Int, edit incident: Incident) {
+  now += 1
+  for id in 0..@nodes.size { @carry_out(now, id, @nodes[id].tick(), edit incident) }
+  for packet in @network.arriving(now) {
+    @carry_out(now, packet.to, @nodes[packet.to].handle(packet), edit incident)
+  }
+}
+
+fn Cluster.carry_out(
+  edit self,
+  now: Int,
+  id: Size,
+  take effects: List<Effect>,
+  edit incident: Incident,
+) {
+  for effect in take effects {
+    what: Happening = match take effect {
+      :transmit(packet) => @post(now, packet)
+      :restarted(save) => :restarted(save)
+      :traced(reasons) => :traced(reasons)
+      :resend(message) => {
+        @waiting.get_or_insert(message.name, []).push(message)
+        incident.fates[id].resent.push(message)
+        continue
+      }
+      :sorted_saves(kept, discarded) => {
+        incident.fates[id].kept = kept
+        incident.fates[id].discarded.append(discarded)
+        continue
+      }
+    }
+
+    incident.events.push(Event { tick: now, worker: id, what })
+  }
+}
+
+fn Cluster.post(edit self, now: Int, take packet: Packet) -> Happening {
+  (kind, to, round) = (packet.body.kind(), packet.to, packet.round)
+  :transmitted(kind, to, round, not @network.post(now, packet))
+}
+
+// Works out the net effect on one worker, since an incident may have had several rounds.
+fn Cluster.sum_up(edit self, id: Size, incarnation_before: Size, edit fate: Fate) {
+  after = @nodes[id].worker
+  fate.resent.retain(message => message.incarnation == after.incarnation)
+  fate.resent.sort_by(message => (message.to, message.number))
+  fate.resent.dedup()
+  if after.incarnation == incarnation_before { return }
+
+  save = after.saves[after.saves.size - 1].name
+  at = @diaries[id].find_last_where(step => step is :saved(name) and name == save)
+    else panic("every save is in the diary")
+  fate.restored = save
+  fate.undone = @diaries[id].split_off(at + 1)
+  for step in fate.undone {
+    if step is :sent(name) { @abandoned.add(name) }
+  }
+}
