@@ -3,6 +3,9 @@
 import random
 import ./cluster { Cluster, Step, Trigger }
 import ./network { Network }
+import ./node { Effect, Node }
+import ./protocol { Packet }
+import ./worker { Message }
 
 type Id = Int where 0 <= it <= 2
 type Loss = Int where 0 <= it <= 60
@@ -162,5 +165,98 @@ test "the cluster agrees with the model on long scripts with few crashes" {
     }
 
     check_against_model(actions, seed, 20)
+  }
+}
+
+// A harsher world than the command's. Nodes work whenever they aren't paused, even in the middle of
+// someone else's recovery, and anything that was ever sent may arrive again at any time.
+type Scramble {
+  nodes: List<Node>,
+  model: Model = Model {},
+  packets: List<Packet> = [],
+  messages: List<Message> = [],
+}
+
+// Has a node act, and checks that it doesn't go back further than the model would.
+fn Scramble.act(edit self, id: Size, is_crash: Bool, action: fn(edit Node) -> List<Effect>) {
+  incarnation = @nodes[id].worker.incarnation
+  for effect in action(edit @nodes[id]) {
+    if effect is :transmit(packet) { @packets.push(packet) }
+    if effect is :resend(message) { @messages.push(message) }
+  }
+
+  after = @nodes[id].worker
+  if after.incarnation == incarnation { return }
+  required = @model.recovered(if is_crash { [id] } else { [] })
+  at = @model.pasts[id].find(:saved(after.saves[after.saves.size - 1].name))
+    else panic("no such save")
+  expect at + 1 >= required[id].size
+  @model.pasts[id].truncate(at + 1)
+}
+
+fn Scramble.deliver_packet(edit self, at: Int) {
+  packet = @packets[at]
+  @act(packet.to, false, (edit each) => each.handle(packet))
+}
+
+fn Scramble.deliver_message(edit self, at: Int) {
+  message = @messages[at]
+  if @nodes[message.to].receive(message) != :accepted { return }
+  expect not @model.pasts[message.to].has(:received(message.name))
+  @model.pasts[message.to].push(:received(message.name))
+}
+
+// This is usually one of the last few, so that rounds get somewhere.
+fn recent(edit rng: random.Rng, count: Size) -> Int {
+  count - 1 - rng.below(if rng.chance(0.9) { min(count, 6) } else { count })
+}
+
+fn Scramble.take_turn(edit self, edit rng: random.Rng, name: Str) {
+  id = rng.below(3)
+  is_working = @nodes[id].phase is :working
+  match rng.below(200) {
+    0 | 1 => @act(id, true, (edit each) => each.restart())
+    2 => @act(id, false, (edit each) => each.start_round())
+    3..=18 if is_working => {
+      @messages.push(@nodes[id].send(name, rng.below(3)))
+      @model.pasts[id].push(:sent(name))
+    }
+    19..=26 if is_working => {
+      @nodes[id].save(name)
+      @model.pasts[id].push(:saved(name))
+    }
+    27..=59 if @messages.size > 0 => @deliver_message(recent(edit rng, @messages.size))
+    60..=79 => for _ in 0..6 { @act(id, false, (edit each) => each.tick()) }
+    else => if @packets.size > 0 { @deliver_packet(recent(edit rng, @packets.size)) }
+  }
+}
+
+test "the rules hold while work, crashes and recoveries all overlap" {
+  set_time_limit(120s)
+  for seed in 0..150 {
+    var rng = random.new(seed)
+    var world = Scramble { nodes: List.filled_by(3, id => Node.new(id, 3)) }
+    for turn in 0..800 {
+      world.take_turn(edit rng, "n{turn}")
+      if world.nodes.all(each => each.phase is :working) { expect is_compatible(world.model.pasts) }
+    }
+
+    // Once the network behaves, one retry finishes the recovery.
+    var next = world.packets.size
+    for id in 0..3 {
+      for _ in 0..node.retry_ticks { world.act(id, false, (edit each) => each.tick()) }
+    }
+
+    while next < world.packets.size {
+      world.deliver_packet(next)
+      next += 1
+    }
+
+    expect world.nodes.all(each => each.is_idle())
+
+    // Every message that still stands can then be received, and no other can.
+    for at in 0..world.messages.size { world.deliver_message(at) }
+    expect is_compatible(world.model.pasts)
+    expect not world.messages.any(message => world.model.is_in_flight(message.name))
   }
 }
