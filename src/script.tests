@@ -1,0 +1,56 @@
+fn actions(lines: Str) -> List<Action> {
+  parse("workers ann bob\n{lines}").statements.map(statement => statement.action)
+}
+
+fn complaint(script: [u8]) -> Text {
+  _ = parse(script) catch e { return "{e.line_number}: {e.problem}" }
+  "none"
+}
+
+test "each kind of statement" {
+  expect actions("ann sends m to bob\nbob receives m\nbob saves b1\nann saves b1")
+    == [:send(0, "m", 1), :receive(1, "m"), :save(1, "b1"), :save(0, "b1")]
+  expect actions("bob crashes, ann tidies after 7") == [
+    :incident([
+      Trigger { worker: 1, cause: :crash, tick: 0 },
+      Trigger { worker: 0, cause: :tidy, tick: 7 },
+    ]),
+  ]
+}
+
+test "comments, blank lines, CR LF and a byte-order mark are passed over" {
+  expect parse("\u{feff}# two\r\nworkers zoë bob\r\n\r\n  zoë \t saves  z1 # why\r\n") == Script {
+    workers: ["zoë", "bob"],
+    statements: [Statement { line_number: 4, text: "zoë saves z1", action: :save(0, "z1") }],
+  }
+}
+
+test "a script has to declare its workers" {
+  for script in ["", "workers", "a crashes"] { expect complaint(script) == "1: {missing_workers}" }
+  expect complaint("workers a a") == "1: there are two workers called a"
+  expect complaint("workers a, b") == "1: workers' names are separated by spaces, not commas"
+}
+
+test "names have to make sense" {
+  expect complaint("workers a\nb crashes") == "2: there's no worker called b"
+  expect complaint("workers a\na receives m") == "2: no earlier line sends m"
+  expect complaint("workers a b\na sends m to b\na receives m") == "3: m wasn't sent to a"
+  expect complaint("workers a b\na sends m to b\nb sends m to a")
+    == "3: there's already a message called m"
+  expect complaint("workers a\na saves s\na saves s") == "3: a already has a save called s"
+  expect complaint("workers a\na saves start") == "2: a already has a save called start"
+}
+
+test "other mistakes" {
+  for line in ["a", "a dances", "a crashes,", "a saves s, a crashes", "a crashes after"] {
+    expect complaint("workers a\n{line}") == "2: {unknown_statement}"
+  }
+
+  for ticks in ["-1", "soon", "4294967296"] {
+    expect complaint("workers a\na crashes after {ticks}")
+      == "2: 'after' takes a number of ticks from 0 to 4294967295"
+  }
+
+  expect complaint("workers a\u{1b}") == "1: this has a control character"
+  expect complaint([0xff]) == "1: this isn't UTF-8"
+}
