@@ -1,0 +1,113 @@
+// Runs a script on a cluster, and explains what happens.
+import ./cluster { Cluster, Event, Fate, Incident, Step, Trigger }
+import ./network { Network }
+import ./protocol { Reason }
+import ./script { Action, Script }
+
+type Story { names: List<Text>, shows_packets: Bool, text: Text = "" }
+
+pub fn tell(plot: Script, take network: Network, shows_packets: Bool) -> Text {
+  var nodes = Cluster.new(plot.workers.size, network)
+  var story = Story { names: plot.workers, shows_packets }
+  for statement in plot.statements {
+    story.text.add("{statement.line_number}: {statement.text}\n")
+    story.perform(edit nodes, statement.action)
+  }
+
+  story.text.add("At the end, {plot.workers[0]} tidies\n")
+  story.perform(edit nodes, :incident([Trigger { worker: 0, cause: :tidy, tick: 0 }]))
+  story.text
+}
+
+fn Story.say(edit self, line: Str) { @text.add("    {line}\n") }
+
+fn Story.perform(edit self, edit nodes: Cluster, action: Action) {
+  match action {
+    :send(from, message, to) => nodes.send(from, message, to)
+    :receive(to, message) => @deliver(edit nodes, @names[to], message)
+    :save(owner, name) => nodes.save(owner, name)
+    :incident(triggers) => {
+      incident = nodes.run_incident(triggers)
+      for event in incident.events { @explain_event(event) }
+      if triggers.any(trigger => trigger.cause is :crash) { @explain_rollbacks(incident) }
+      @explain_saves(incident, triggers.any(trigger => trigger.cause is :tidy))
+    }
+  }
+}
+
+fn Story.deliver(edit self, edit nodes: Cluster, receiver: Str, message: Str) {
+  receipts = nodes.deliver(message)
+  if receipts == [:accepted] { return }
+  is_abandoned = nodes.is_abandoned(message)
+  if receipts.is_empty() {
+    why = if is_abandoned { "its sender abandoned it" } else { "{receiver} has it already" }
+    @say("No copy of {message} is on its way: {why}.")
+  }
+
+  for receipt in receipts {
+    @say(match receipt {
+      :accepted => "{receiver} accepts {message}."
+      :duplicate => "{receiver} ignores another copy of {message}."
+      :outdated if is_abandoned => "{receiver} ignores {message}: it comes from abandoned work."
+      :outdated => "{receiver} ignores a copy of {message} from before its sender rolled back."
+    })
+  }
+}
+
+fn Story.explain_event(edit self, event: Event) {
+  name = @names[event.worker]
+  match event.what {
+    :restarted(save) => @say("{name} restarts on another machine, from {save}.")
+    :traced(reasons) => if not reasons.is_empty() {
+      @say("{name} traces the dependencies:")
+      for reason in reasons { @say("  {@reason_text(reason)}") }
+    }
+    :transmitted(kind, to, round, is_lost) => if @shows_packets {
+      route = "{name} -> {@names[to]}: {kind}{if is_lost { ", lost" } else { "" }}"
+      @say("[tick {event.tick}, {@names[round.leader]}'s round {round.number}] {route}")
+    }
+  }
+}
+
+fn Story.reason_text(self, reason: Reason) -> Text {
+  verdict = if reason.ruled_out is some(save) { "use {save}" } else { "keep its unsaved work" }
+  orphan = "{reason.message}, which {@names[reason.sender]} sent after {reason.sender_save}"
+  "{@names[reason.receiver]} can't {verdict}: it remembers {orphan}."
+}
+
+fn Story.explain_rollbacks(edit self, incident: Incident) {
+  for id, fate in incident.fates { @say("{@names[id]} {fate_text(fate)}.") }
+  for id, fate in incident.fates {
+    if fate.resent.is_empty() { continue }
+    resent = fate.resent.map(message => "{message.name} to {@names[message.to]}")
+    @say("{@names[id]} resends {resent.join(", ")}.")
+  }
+}
+
+fn fate_text(fate: Fate) -> Text {
+  save = fate.restored else return "keeps all its work"
+  if fate.undone.is_empty() { return "goes back to {save}, and loses nothing" }
+  "goes back to {save}, and undoes: {fate.undone.map(step_text).join(", ")}"
+}
+
+fn step_text(step: Step) -> Text {
+  match step {
+    :sent(name) => "sent {name}"
+    :received(name) => "received {name}"
+    :saved(name) => "saved {name}"
+  }
+}
+
+fn Story.explain_saves(edit self, incident: Incident, lists_kept: Bool) {
+  for id, fate in incident.fates {
+    if not fate.discarded.is_empty() {
+      @say("{@names[id]} discards {fate.discarded.join(", ")}, which no recovery can need.")
+    }
+
+    if not lists_kept { continue }
+    for save in fate.kept {
+      culprits = save.needed_for.map(crashed => @names[crashed])
+      @say("{@names[id]} keeps {save.name}, in case {culprits.join(" or ")} crashes.")
+    }
+  }
+}
