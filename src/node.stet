@@ -140,7 +140,8 @@ fn Node.restore(edit self, order: Order) -> Effect {
   for position, save in @worker.saves {
     var needed_for = List<Size>()
     for crashed, fallback in order.fallbacks {
-      if fallback == position { needed_for.push(crashed) }
+      stays_put = fallback == order.position and crashed != @worker.id
+      if fallback == position and not stays_put { needed_for.push(crashed) }
     }
 
     if not needed_for.is_empty() { kept.push(KeptSave { name: save.name, needed_for }) }
