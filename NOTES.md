@@ -15,3 +15,19 @@
 4. No save that a recovery could need, now or later, is discarded.
 5. A message that was in flight is resent, and nobody counts a message twice.
 6. Recovery finishes, even if the network loses packets or another worker crashes meanwhile.
+
+## Other rules
+- A script with a mistake is refused whole, before any of it runs.
+- A name is one word with no comma, `#` or control character. A message's name is never used twice,
+  and a worker never uses a save's name twice, even after a rollback. A worker may send to itself.
+- Each line's recovery finishes before the next line runs.
+- Every recovery also discards the saves that aren't needed. That can include a worker's newest
+  save, if no compatible set could ever use it, and a crash then restarts it from an older one.
+- A recovery resends every message in flight, even between workers that kept their work. A tidy
+  resends nothing.
+- The script decides when the workers' own messages arrive, and they're never lost. `--loss` is only
+  for recovery's packets, which take 1 to 5 ticks, and are sometimes repeated later.
+- Receiving a message that has no copy left in the network isn't a mistake. Nothing arrives.
+- The network never changes where the workers end up. If crashes overlap, it can change who traces
+  the dependencies and the steps that are shown on the way.
+- Only saves are discarded. A sender keeps its log of the messages that still stand.
