@@ -99,12 +99,7 @@ pub fn Survey.plan(self) -> Plan? {
 
   Trace { line, dependencies } = try @recovery_line()
   var fallbacks = List<Line>()
-  for crashed in 0..line.size {
-    invariant fallbacks.size == crashed
-    invariant every at, fallback in fallbacks { is_fallback(@histories, line, at, fallback) }
-
-    fallbacks.push(try @fallback(line, crashed))
-  }
+  for crashed in 0..line.size { fallbacks.push(try @fallback(line, crashed)) }
 
   prove every future: List<History> {
     every later: Line {

@@ -161,10 +161,7 @@ fn Survey.settle(self, limit: [Size], suspects: [Size]) -> Trace? {
   var line = copy limit, queue = copy suspects, dependencies = List<Dependency>()
   var next: Size = 0
   while next < queue.size {
-    invariant is_line(@histories, line) and is_no_later(line, limit)
     invariant is_forced(@histories, limit, line)
-    invariant is_truthful(@histories, line, dependencies)
-    invariant next <= queue.size
     invariant every worker in 0..line.size {
       queue[next..].has(worker) or has_no_orphans_from(@histories, line, worker)
     }

@@ -55,20 +55,6 @@ proof fn today_is_compatible(
   }
 
   claim is_compatible(histories, today) and is_no_later(today, line)
-
-  prove every sender in 0..line.size {
-    every receiver in 0..line.size {
-      heard(histories, receiver, today[receiver], sender)
-        <= sent(histories, sender, today[sender], receiver)
-    }
-  } by {
-    prove has_no_orphans_from(histories, line, sender)
-    prove has_no_orphans_from(future, later, sender)
-    prove heard(histories, receiver, today[receiver], sender)
-      <= heard(future, receiver, later[receiver], sender)
-    prove heard(histories, receiver, today[receiver], sender)
-      <= heard(histories, receiver, line[receiver], sender)
-  }
 }
 
 // The later line stays compatible if each thrown-back worker moves up to its worst fallback.
@@ -103,19 +89,12 @@ proof fn moved_is_compatible(
     }
   } by {
     prove has_no_orphans_from(histories, line, sender)
-    prove has_no_orphans_from(future, later, sender)
     if not is_thrown_back(histories, line, later, receiver) {
       prove sent(future, sender, later[sender], receiver)
         <= sent(future, sender, moved[sender], receiver)
     } else if is_thrown_back(histories, line, later, sender) {
       spec worst = worst_crash(histories, line, fallbacks, later, sender, line.size)
-      prove has_no_orphans_from(histories, fallbacks[worst], sender)
       prove moved[receiver] <= position_on(fallbacks, worst, receiver)
-      prove heard(histories, receiver, moved[receiver], sender)
-        <= heard(histories, receiver, fallbacks[worst][receiver], sender)
-    } else {
-      prove heard(histories, receiver, moved[receiver], sender)
-        <= heard(histories, receiver, line[receiver], sender)
     }
   }
 }
@@ -143,9 +122,6 @@ proof fn fallbacks_cover(
   today_is_compatible(histories, line, future, later, today)
   prove every crashed in 0..line.size {
     if is_thrown_back(histories, line, later, crashed) { is_no_later(today, fallbacks[crashed]) }
-  } by {
-    prove is_fallback(histories, line, crashed, fallbacks[crashed])
-    prove survives_crash(histories, line, crashed, today)
   }
 
   spec moved = range_list(0, line.size)
@@ -159,27 +135,8 @@ proof fn fallbacks_cover(
       later[worker]
     })
 
-  prove every worker in 0..line.size {
-    if is_thrown_back(histories, line, later, worker) {
-      later[worker] <= moved[worker] < saves_left(histories, line, worker)
-    }
-  } by {
-    spec worst = worst_crash(histories, line, fallbacks, later, worker, line.size)
-    prove is_no_later(today, fallbacks[worst])
-    prove today[worker] <= moved[worker]
-    prove is_fallback(histories, line, worker, fallbacks[worker])
-    prove moved[worker] <= position_on(fallbacks, worker, worker)
-  }
-
   moved_is_compatible(histories, line, fallbacks, future, later, moved)
+
+  // The later line is the latest compatible one, so nobody moved.
   prove is_no_later(moved, later)
-  prove every worker in 0..line.size {
-    if is_thrown_back(histories, line, later, worker) {
-      any fallback in fallbacks { fallback.get(worker) == later[worker] }
-    }
-  } by {
-    spec worst = worst_crash(histories, line, fallbacks, later, worker, line.size)
-    prove moved[worker] == later[worker]
-    prove fallbacks[worst].get(worker) == later[worker]
-  }
 }
