@@ -71,9 +71,9 @@ Proved about one worker:
 
 Only tested: the rounds that gather the histories, carry out the plan and spread the incarnations and
 inboxes; that recovery finishes; that discarding stays safe over several recoveries; and reading
-scripts and wording the explanation. The nodes are compared with a model that never discards a save
-and tries every combination, under lost, repeated and late packets and overlapping crashes
-(src/model.tests).
+scripts and wording the explanation. Clusters of one to five nodes are compared with a model that
+never discards a save and tries every combination, under lost, repeated and late packets and
+overlapping crashes (src/model.tests).
 
 Checked at run time, in each round: every reported history has a save and only grows, and a plan
 exists.

@@ -7,7 +7,8 @@ import ./node { Effect, Node }
 import ./protocol { Packet }
 import ./worker { Message }
 
-type Id = Int where 0 <= it <= 2
+type WorkerCount = Int where 1 <= it <= 5
+type Id = Int where 0 <= it <= 4  // In a smaller cluster, this wraps around.
 type Loss = Int where 0 <= it <= 60
 
 type Action = send(from: Id, to: Id) | save(Id) | deliver(which: u8) | incident(Upset, List<Upset>)
@@ -15,7 +16,12 @@ type Action = send(from: Id, to: Id) | save(Id) | deliver(which: u8) | incident(
 data Upset { worker: Id, is_crash: Bool, tick: u8 }
 
 // All that each worker has done and not undone.
-type Model { pasts: List<List<Step>> = [[:saved("start")], [:saved("start")], [:saved("start")]] }
+type Pasts = List<List<Step>>
+type Model { pasts: Pasts }
+
+fn Model.new(worker_count: Size) -> Model {
+  Model { pasts: List.filled_by(worker_count, _ => [Step.saved("start")]) }
+}
 
 fn is_compatible(pasts: [List<Step>]) -> Bool {
   pasts.all(past => past.all(step => {
@@ -24,39 +30,50 @@ fn is_compatible(pasts: [List<Step>]) -> Bool {
   }))
 }
 
-// The latest compatible pasts. A worker can go back to any save, or stay put if it hasn't crashed.
-fn Model.recovered(self, crashed: [Int]) -> List<List<Step>> {
-  var choices = List<List<List<Step>>>(), compatible = List<List<List<Step>>>()
-  for id, past in @pasts {
-    var mine = List<List<Step>>()
+// Every compatible way for each worker to go back to a save or stay put.
+fn Model.compatible_choices(self) -> List<Pasts> {
+  var choices: List<Pasts> = [[]]
+  for past in @pasts {
+    var longer = List<Pasts>()
     for at, step in past {
-      if step is :saved(_) or (at == past.size - 1 and not crashed.has(id)) {
-        mine.push(past[..at + 1])
+      if step is not :saved(_) and at < past.size - 1 { continue }
+      for choice in choices {
+        var extended = copy choice
+        extended.push(past[..at + 1])
+        longer.push(extended)
       }
     }
 
-    choices.push(mine)
+    choices = longer
   }
 
-  for a in choices[0] {
-    for b in choices[1] {
-      for c in choices[2] {
-        if is_compatible([a, b, c]) { compatible.push([a, b, c]) }
-      }
-    }
-  }
-
-  best = compatible.last() else panic("the start is always compatible")
-  expect compatible.all(other => [0, 1, 2].all(id => other[id].size <= best[id].size))
-  best
+  choices.filter(choice => is_compatible(choice))
 }
+
+// The latest of the choices in which everyone who has crashed is at a save.
+fn latest(choices: [Pasts], crashed: [Int]) -> Pasts {
+  var best: Pasts? = none
+  for choice in reverse choices {
+    if not crashed.all(id => choice[id].last() is some(:saved(_))) { continue }
+    if best is some(pasts) {
+      for id, past in pasts { expect choice[id].size <= past.size }
+    } else {
+      best = choice
+    }
+  }
+
+  best else panic("the start is always compatible")
+}
+
+fn Model.recovered(self, crashed: [Int]) -> Pasts { latest(@compatible_choices(), crashed) }
 
 // The saves that some set of crashes would lead a worker back to.
 fn Model.needed_saves(self) -> List<Set<Text>> {
-  var needed = List.filled(3, Set<Text>())
-  crash_sets: List<List<Int>> = [[0], [1], [2], [0, 1], [0, 2], [1, 2], [0, 1, 2]]
-  for crashed in crash_sets {
-    for id, past in @recovered(crashed) {
+  var needed = List.filled(@pasts.size, Set<Text>()), crash_sets: List<List<Int>> = [[]]
+  for id in 0..@pasts.size { crash_sets += crash_sets.map(others => others + [id]) }
+  choices = @compatible_choices()
+  for crashed in crash_sets[1..] {
+    for id, past in latest(choices, crashed) {
       if past.last() is some(:saved(name)) { needed[id].add(name) }
     }
   }
@@ -72,13 +89,13 @@ data Sent { name: Text, from: Size, to: Size }
 
 fn check_incident(edit real: Cluster, edit model: Model, upsets: [Upset], sent: [Sent]) {
   triggers = upsets.map(upset => Trigger {
-    worker: upset.worker,
+    worker: upset.worker % model.pasts.size,
     cause: if upset.is_crash { :crash } else { :tidy },
     tick: upset.tick,
   })
 
   fates = real.run_incident(triggers).fates
-  crashed: List<Int> = upsets.filter(upset => upset.is_crash).map(upset => Int(upset.worker))
+  crashed: List<Int> = triggers.filter(each => each.cause is :crash).map(each => Int(each.worker))
   before = model.pasts
   model.pasts = model.recovered(crashed)
   needed = model.needed_saves()
@@ -95,8 +112,8 @@ fn check_incident(edit real: Cluster, edit model: Model, upsets: [Upset], sent: 
 
 // The nodes' own memories, and not just the observer's notes, have to match.
 fn check_memories(real: Cluster, model: Model, sent: [Sent]) {
-  for from in 0..3 {
-    for to in 0..3 {
+  for from in 0..model.pasts.size {
+    for to in 0..model.pasts.size {
       standing = sent.filter(
         each => each.from == from and each.to == to and model.pasts[from].has(:sent(each.name))
       )
@@ -110,18 +127,19 @@ fn check_memories(real: Cluster, model: Model, sent: [Sent]) {
   }
 }
 
-fn check_against_model(actions: [Action], seed: Int, loss: Loss) {
-  var real = Cluster.new(3, Network.new(seed, loss)), model = Model {}, sent = List<Sent>()
+fn check_against_model(count: WorkerCount, actions: [Action], seed: Int, loss: Loss) {
+  var real = Cluster.new(count, Network.new(seed, loss)), model = Model(count), sent = List<Sent>()
   for at, action in actions {
     match action {
-      :send(from, to) => {
+      :send(sender, receiver) => {
+        (from, to) = (sender % count, receiver % count)
         real.send(from, "m{at}", to)
         model.pasts[from].push(:sent("m{at}"))
         sent.push(Sent { name: "m{at}", from, to })
       }
-      :save(id) => {
-        real.save(id, "s{at}")
-        model.pasts[id].push(:saved("s{at}"))
+      :save(owner) => {
+        real.save(owner % count, "s{at}")
+        model.pasts[owner % count].push(:saved("s{at}"))
       }
       :deliver(which) => {
         if sent.is_empty() { continue }
@@ -138,43 +156,52 @@ fn check_against_model(actions: [Action], seed: Int, loss: Loss) {
   }
 }
 
-test "the cluster agrees with the model" (actions: List<Action>, seed: Int, loss: Loss) {
+test "the cluster agrees with the model" (
+  count: WorkerCount,
+  actions: List<Action>,
+  seed: Int,
+  loss: Loss,
+) {
   set_time_limit(120s)
-  check_against_model(actions, seed, loss)
+  check_against_model(count, actions, seed, loss)
 }
 
-fn random_upset(edit rng: random.Rng) -> Upset {
-  Upset { worker: rng.below(3), is_crash: rng.chance(0.6), tick: u8(rng.below(60)) }
+fn random_upset(edit rng: random.Rng, count: WorkerCount) -> Upset {
+  Upset { worker: rng.below(count), is_crash: rng.chance(0.6), tick: u8(rng.below(60)) }
+}
+
+fn check_long_script(count: WorkerCount, seed: Int) {
+  var rng = random.new(seed), actions = List<Action>()
+  for _ in 0..70 {
+    actions.push(match rng.below(100) {
+      0..=31 => :send(rng.below(count), rng.below(count))
+      32..=74 => :deliver(u8(rng.below(4)))
+      75..=93 => :save(rng.below(count))
+      else => {
+        others = List.filled_by(rng.below(3), _ => random_upset(edit rng, count))
+        :incident(random_upset(edit rng, count), others)
+      }
+    })
+  }
+
+  check_against_model(count, actions, seed, 20)
 }
 
 // Generated lists crash too often for long chains of dependencies to form.
 test "the cluster agrees with the model on long scripts with few crashes" {
   set_time_limit(120s)
-  for seed in 0..200 {
-    var rng = random.new(seed), actions = List<Action>()
-    for _ in 0..70 {
-      actions.push(match rng.below(100) {
-        0..=31 => :send(rng.below(3), rng.below(3))
-        32..=74 => :deliver(u8(rng.below(4)))
-        75..=93 => :save(rng.below(3))
-        else => {
-          others = List.filled_by(rng.below(3), _ => random_upset(edit rng))
-          :incident(random_upset(edit rng), others)
-        }
-      })
-    }
-
-    check_against_model(actions, seed, 20)
-  }
+  count = each(1..=5)
+  for seed in 0..200 { check_long_script(count, seed) }
 }
 
 // A harsher world than the command's. Nodes work whenever they aren't paused, even in the middle of
 // someone else's recovery, and anything that was ever sent may arrive again at any time.
 type Scramble {
   nodes: List<Node>,
-  model: Model = Model {},
+  model: Model,
   packets: List<Packet> = [],
   messages: List<Message> = [],
+  finished_rounds: Size = 0,
 }
 
 // Has a node act, and checks that it doesn't go back further than the model would.
@@ -196,7 +223,11 @@ fn Scramble.act(edit self, id: Size, is_crash: Bool, action: fn(edit Node) -> Li
 
 fn Scramble.deliver_packet(edit self, at: Int) {
   packet = @packets[at]
+  was_busy = not @nodes[packet.to].is_idle()
   @act(packet.to, false, (edit each) => each.handle(packet))
+  if was_busy and packet.body is :reply(:resumed) and @nodes[packet.to].is_idle() {
+    @finished_rounds += 1
+  }
 }
 
 fn Scramble.deliver_message(edit self, at: Int) {
@@ -207,56 +238,73 @@ fn Scramble.deliver_message(edit self, at: Int) {
 }
 
 // This is usually one of the last few, so that rounds get somewhere.
-fn recent(edit rng: random.Rng, count: Size) -> Int {
-  count - 1 - rng.below(if rng.chance(0.9) { min(count, 6) } else { count })
+fn Scramble.recent(self, edit rng: random.Rng, count: Size) -> Int {
+  count - 1 - rng.below(if rng.chance(0.9) { min(count, 2 * @nodes.size) } else { count })
 }
 
 fn Scramble.take_turn(edit self, edit rng: random.Rng, name: Str) {
-  id = rng.below(3)
+  id = rng.below(@nodes.size)
   is_working = @nodes[id].phase is :working
-  match rng.below(200) {
+
+  // A larger cluster's rounds take longer, so it gets more turns that just deliver a packet.
+  match rng.below(200 * max(@nodes.size - 2, 1)) {
     0 | 1 => @act(id, true, (edit each) => each.restart())
     2 => @act(id, false, (edit each) => each.start_round())
     3..=18 if is_working => {
-      @messages.push(@nodes[id].send(name, rng.below(3)))
+      @messages.push(@nodes[id].send(name, rng.below(@nodes.size)))
       @model.pasts[id].push(:sent(name))
     }
     19..=26 if is_working => {
       @nodes[id].save(name)
       @model.pasts[id].push(:saved(name))
     }
-    27..=59 if @messages.size > 0 => @deliver_message(recent(edit rng, @messages.size))
+    27..=59 if @messages.size > 0 => @deliver_message(@recent(edit rng, @messages.size))
     60..=79 => for _ in 0..6 { @act(id, false, (edit each) => each.tick()) }
-    else => if @packets.size > 0 { @deliver_packet(recent(edit rng, @packets.size)) }
+    else => if @packets.size > 0 { @deliver_packet(@recent(edit rng, @packets.size)) }
   }
+}
+
+// Returns how many rounds finished in the thick of it.
+fn check_scramble(count: WorkerCount, seed: Int) -> Size {
+  var rng = random.new(seed)
+  var world = Scramble {
+    nodes: List.filled_by(count, id => Node.new(id, count)),
+    model: Model(count),
+  }
+
+  for turn in 0..800 * max(count - 2, 1) {
+    world.take_turn(edit rng, "n{turn}")
+    if world.nodes.all(each => each.phase is :working) { expect is_compatible(world.model.pasts) }
+  }
+
+  finished_rounds = world.finished_rounds
+
+  // Once the network behaves, one retry finishes the recovery.
+  var next = world.packets.size
+  for id in 0..count {
+    for _ in 0..node.retry_ticks { world.act(id, false, (edit each) => each.tick()) }
+  }
+
+  while next < world.packets.size {
+    world.deliver_packet(next)
+    next += 1
+  }
+
+  expect world.nodes.all(each => each.is_idle())
+
+  // Every message that still stands can then be received, and no other can.
+  for at in 0..world.messages.size { world.deliver_message(at) }
+  expect is_compatible(world.model.pasts)
+  expect not world.messages.any(message => world.model.is_in_flight(message.name))
+  finished_rounds
 }
 
 test "the rules hold while work, crashes and recoveries all overlap" {
   set_time_limit(120s)
-  for seed in 0..150 {
-    var rng = random.new(seed)
-    var world = Scramble { nodes: List.filled_by(3, id => Node.new(id, 3)) }
-    for turn in 0..800 {
-      world.take_turn(edit rng, "n{turn}")
-      if world.nodes.all(each => each.phase is :working) { expect is_compatible(world.model.pasts) }
-    }
+  count = each(1..=5)
+  var finished_rounds = 0
+  for seed in 0..150 { finished_rounds += check_scramble(count, seed) }
 
-    // Once the network behaves, one retry finishes the recovery.
-    var next = world.packets.size
-    for id in 0..3 {
-      for _ in 0..node.retry_ticks { world.act(id, false, (edit each) => each.tick()) }
-    }
-
-    while next < world.packets.size {
-      world.deliver_packet(next)
-      next += 1
-    }
-
-    expect world.nodes.all(each => each.is_idle())
-
-    // Every message that still stands can then be received, and no other can.
-    for at in 0..world.messages.size { world.deliver_message(at) }
-    expect is_compatible(world.model.pasts)
-    expect not world.messages.any(message => world.model.is_in_flight(message.name))
-  }
+  // If crashes overtook nearly every round, this would test very little.
+  expect finished_rounds >= 150
 }
