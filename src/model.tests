@@ -1,10 +1,10 @@
 // Compares the cluster with a slow model that's written from the spec's words. The model sees
 // everything, never discards a save, and tries every combination of saves.
 import random
-import ./cluster { Cluster, Step, Trigger }
+import ./cluster { Cluster, Fate, Step, Trigger }
 import ./network { Network }
 import ./node { Effect, Node }
-import ./protocol { Packet }
+import ./protocol { Packet, Reason }
 import ./worker { Message }
 
 type WorkerCount = Int where 1 <= it <= 5
@@ -87,6 +87,37 @@ fn Model.is_in_flight(self, name: Str) -> Bool {
 
 data Sent { name: Text, from: Size, to: Size }
 
+// The receiver did have the message, the sender did send it after that save, and both were undone.
+fn check_reason(reason: Reason, before: Pasts, after: Pasts) {
+  Reason { receiver, ruled_out, message, sender, sender_save } = reason
+  unusable = if ruled_out is some(name) {
+    position(before[receiver], :saved(name))
+  } else {
+    before[receiver].size - 1
+  }
+
+  expect after[receiver].size <= position(before[receiver], :received(message)) <= unusable
+  save = position(before[sender], :saved(sender_save))
+  expect after[sender].size - 1 <= save < position(before[sender], :sent(message))
+}
+
+fn position(past: [Step], step: Step) -> Size {
+  past.find(step) else panic("the worker never did that")
+}
+
+// Each save that a worker gave up has a reason, and so has unsaved work that no crash explains.
+fn check_all_explained(fate: Fate, held: [Text], has_crashed: Bool, ruled_out: [Text?]) {
+  for name in held {
+    if fate.undone.has(:saved(name)) { expect ruled_out.has(name) or fate.discarded.has(name) }
+  }
+
+  if fate.restored is none { expect ruled_out.is_empty() }
+  if fate.undone.last() is some(step) and not has_crashed {
+    expect not ruled_out.is_empty()
+    if step is not :saved(_) { expect ruled_out.has(none) }
+  }
+}
+
 fn check_incident(edit real: Cluster, edit model: Model, upsets: [Upset], sent: [Sent]) {
   triggers = upsets.map(upset => Trigger {
     worker: upset.worker % model.pasts.size,
@@ -94,12 +125,27 @@ fn check_incident(edit real: Cluster, edit model: Model, upsets: [Upset], sent: 
     tick: upset.tick,
   })
 
-  fates = real.run_incident(triggers).fates
+  held = real.nodes.map(each => each.worker.saves.map(save => save.name))
+  cluster.Incident { events, fates } = real.run_incident(triggers)
   crashed: List<Int> = triggers.filter(each => each.cause is :crash).map(each => Int(each.worker))
   before = model.pasts
   model.pasts = model.recovered(crashed)
   needed = model.needed_saves()
+  var reasons = List<Reason>()
+  for event in events {
+    if event.what is :traced(traced) { reasons += traced }
+  }
+
+  for reason in reasons { check_reason(reason, before, model.pasts) }
   for id, past in model.pasts {
+    ruled_out = reasons.filter(reason => reason.receiver == id).map(reason => reason.ruled_out)
+    check_all_explained(fates[id], held[id], crashed.has(id), ruled_out)
+
+    // One round may discard a save, and a later one go back past it.
+    discarded =
+      fates[id].discarded.filter(name => upsets.size == 1 or not fates[id].undone.has(:saved(name)))
+    expect discarded.sorted()
+      == held[id].filter(name => past.has(:saved(name)) and not needed[id].has(name)).sorted()
     expect fates[id].undone == before[id][past.size..]
     expect (fates[id].restored is not none) == (crashed.has(id) or past != before[id])
     expect Set.of(real.nodes[id].worker.saves.map(save => save.name)) == needed[id]
