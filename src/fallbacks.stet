@@ -67,6 +67,7 @@ pub fn Survey.plan(self) -> Plan? {
   claim if result is some(plan) {
     is_recovery_line(@histories, plan.line)
       and is_truthful(@histories, plan.line, plan.dependencies)
+      and is_explained(latest_line(@histories), plan.line, plan.dependencies)
   }
 
   // Whatever the workers do next, and whichever of them crash, the next recovery uses no save of

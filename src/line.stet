@@ -94,6 +94,36 @@ spec fn is_truthful(histories: [History], line: [Size], steps: [Dependency]) -> 
   }
 }
 
+// One of the first `count` reasons is about this state.
+spec fn is_ruled_out(steps: [Dependency], count: Int, worker: Int, at: Int) -> Bool {
+  any index, step in steps {
+    index < count and step.receiver == worker and step.ruled_out == at
+  }
+}
+
+// There's a reason for each state that's given up between the limit and the line, and for no other.
+// Reasons never go in a circle: the sender's later states were all ruled out by earlier ones.
+spec fn is_explained(limit: [Size], line: [Size], steps: [Dependency]) -> Bool {
+  line.size == limit.size
+    and every worker in 0..line.size {
+      every at in line[worker] + 1..limit[worker] + 1 {
+        is_ruled_out(steps, steps.size, worker, at)
+      }
+    }
+    and every index, step in steps {
+      step.receiver < line.size
+        and step.sender < line.size
+        and line[step.receiver] < step.ruled_out <= limit[step.receiver]
+        and every at in step.sender_at + 1..limit[step.sender] + 1 {
+          is_ruled_out(steps, index, step.sender, at)
+        }
+    }
+}
+
+spec fn latest_line(histories: [History]) -> [Size] {
+  histories.map(history => max(history.states.size - 1, 0))
+}
+
 // Everyone's history, as gathered while all the workers are paused.
 pub type Survey { pub readonly histories: List<History> }
   claim every history in @histories { 1 <= history.save_count <= history.states.size }
@@ -128,6 +158,11 @@ pub fn Survey.recovery_line(self) -> Trace? {
   // Every reason that it gives for a rollback is true.
   claim if result is some(trace) { is_truthful(@histories, trace.line, trace.dependencies) }
 
+  // Every step back has its reason.
+  claim if result is some(trace) {
+    is_explained(latest_line(@histories), trace.line, trace.dependencies)
+  }
+
   // It only gives up if no states are compatible.
   claim if result is none {
     every line: Line { not is_compatible(@histories, line) }
@@ -150,6 +185,7 @@ fn Survey.settle(self, limit: [Size], suspects: [Size]) -> Trace? {
       and is_no_later(trace.line, limit)
       and is_forced(@histories, limit, trace.line)
       and is_truthful(@histories, trace.line, trace.dependencies)
+      and is_explained(limit, trace.line, trace.dependencies)
   }
 
   claim if result is none {
@@ -162,6 +198,7 @@ fn Survey.settle(self, limit: [Size], suspects: [Size]) -> Trace? {
   var next: Size = 0
   while next < queue.size {
     invariant is_forced(@histories, limit, line)
+    invariant is_no_later(line, limit) and is_explained(limit, line, dependencies)
     invariant every worker in 0..line.size {
       queue[next..].has(worker) or has_no_orphans_from(@histories, line, worker)
     }
