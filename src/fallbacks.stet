@@ -62,13 +62,21 @@ pub data Plan {
   fallbacks: List<Line>,  // For each worker, where everyone would go next if it crashed.
 }
 
+// The line is the latest compatible one, and each step back to it has a true reason. Each fallback
+// really is where one crash would lead, so no save is kept without need.
+pub spec fn is_plan(histories: [History], plan: Plan) -> Bool {
+  is_recovery_line(histories, plan.line)
+    and is_truthful(histories, plan.line, plan.dependencies)
+    and is_explained(latest_line(histories), plan.line, plan.dependencies)
+    and plan.fallbacks.size == plan.line.size
+    and every crashed, fallback in plan.fallbacks {
+      is_fallback(histories, plan.line, crashed, fallback)
+    }
+}
+
 // Returns none if the saves couldn't recover from some crash.
 pub fn Survey.plan(self) -> Plan? {
-  claim if result is some(plan) {
-    is_recovery_line(@histories, plan.line)
-      and is_truthful(@histories, plan.line, plan.dependencies)
-      and is_explained(latest_line(@histories), plan.line, plan.dependencies)
-  }
+  claim if result is some(plan) { is_plan(@histories, plan) }
 
   // Whatever the workers do next, and whichever of them crash, the next recovery uses no save of
   // today's that isn't on a fallback.
@@ -79,13 +87,6 @@ pub fn Survey.plan(self) -> Plan? {
           is_covered(@histories, plan.line, plan.fallbacks, later)
         }
       }
-    }
-  }
-
-  // Each fallback really is where one crash would lead, so no save is kept without need.
-  claim if result is some(plan) {
-    plan.fallbacks.size == plan.line.size and every crashed, fallback in plan.fallbacks {
-      is_fallback(@histories, plan.line, crashed, fallback)
     }
   }
 

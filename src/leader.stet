@@ -1,24 +1,127 @@
 // The leader's side of a round. None of this survives a crash, which starts a higher round.
-import ./line { Dependency, Survey }
-import ./protocol { Briefing, Order, Reason, Reply, Report, Request, Standing }
+import ./line { Dependency, History, Plan, Survey, is_plan }
+import ./protocol { Briefing, Order, Reason, Reply, Report, Request, Standing, is_part_of }
 
 pub type Leader {
-  worker_count: Size,
+  pub readonly worker_count: Size,
   pub readonly unanswered: Map<Size, Request>,
-  reports: Map<Size, Report> = Map(),
-  standings: Map<Size, Standing> = Map(),
+  pub readonly reports: Map<Size, Report> = Map(),
+  pub readonly standings: Map<Size, Standing> = Map(),
 }
+  claim every worker, _ in @unanswered { worker < @worker_count }
 
 // What a reply has led to. After `traced` and `all_restored`, there are new requests to send.
 pub type Progress = waiting | traced(List<Reason>) | all_restored | finished
 
+// These are the histories that the workers reported.
+pub spec fn are_reported(reports: Map<Size, Report>, count: Int, histories: [History]) -> Bool {
+  histories.size == count and every worker, history in histories {
+    reports.get(worker) is some(report) and identical(report.history, history)
+  }
+}
+
+// The reason names the receiver's save, the last message from the sender that this remembers, and
+// a save in which the sender hasn't sent that message.
+spec fn puts_into_words(reports: Map<Size, Report>, step: Dependency, reason: Reason) -> Bool {
+  receiver = reports.get(step.receiver) else return false
+  sender = reports.get(step.sender) else return false
+  inbox = receiver.history.states.get(step.ruled_out)?.inboxes.get(step.sender) else return false
+  reason.receiver == step.receiver
+    and reason.sender == step.sender
+    and reason.ruled_out == receiver.save_names.get(step.ruled_out)
+    and reason.message == inbox.highest_name
+    and sender.save_names.get(step.sender_at) == reason.sender_save
+}
+
+// Every worker is being asked to carry out its part of one plan, which these reasons explain.
+pub spec fn Leader.is_ordering(self, plan: Plan, reasons: [Reason]) -> Bool {
+  reasons.size == plan.dependencies.size
+    and every at, reason in reasons { puts_into_words(@reports, plan.dependencies[at], reason) }
+    and every worker in 0..@worker_count {
+      @unanswered.get(worker) is some(:restore(order)) and is_part_of(order, plan, worker)
+    }
+}
+
+// The plan is the right one for the histories that were reported.
+pub spec fn Leader.has_planned(self, reasons: [Reason]) -> Bool {
+  any histories: List<History> {
+    any plan: Plan {
+      are_reported(@reports, @worker_count, histories)
+        and is_plan(histories, plan)
+        and @is_ordering(plan, reasons)
+    }
+  }
+}
+
+// Every worker is being told each one's incarnation, and what each has received from it.
+pub spec fn Leader.is_briefing(self) -> Bool {
+  every sender in 0..@worker_count {
+    @unanswered.get(sender) is some(:resume(briefing))
+      and briefing.incarnations.size == @worker_count
+      and briefing.inboxes.size == @worker_count
+      and every worker in 0..@worker_count {
+        @standings.get(worker) is some(standing)
+          and briefing.incarnations[worker] == standing.incarnation
+          and sender < standing.inboxes.size
+          and identical(briefing.inboxes[worker], standing.inboxes[sender])
+      }
+  }
+}
+
 pub fn Leader.new(worker_count: Size) -> Leader {
+  claim result.worker_count == worker_count
+  claim result.reports.is_empty() and result.standings.is_empty()
+  claim every worker in 0..worker_count { result.unanswered.get(worker) is some(:pause) }
+
   var leader = Leader { worker_count, unanswered: Map() }
   for worker in 0..worker_count { leader.unanswered[worker] = :pause }
   leader
 }
 
 pub fn Leader.hear(edit self, from: Size, take reply: Reply) -> Progress {
+  spec awaited = (old @unanswered).get(from) is some(request) and answers(old reply, request)
+  claim @worker_count == old @worker_count
+  claim if not awaited { identical(self, old self) }
+
+  // It moves on just when the last reply that it's waiting for comes.
+  claim (result is not :waiting) == (awaited and (old @unanswered).size == 1)
+  claim if result is not :waiting {
+    match reply {
+      :paused(_) => result is :traced(_)
+      :restored(_) => result is :all_restored
+      :resumed => result is :finished
+    }
+  }
+
+  // It notes each reply under the worker that it came from.
+  claim every worker: Size {
+    if awaited and worker == from and reply is :paused(report) {
+      @reports.get(worker) is some(noted) and identical(noted, report)
+    } else {
+      identical(@reports.get(worker), (old @reports).get(worker))
+    }
+  }
+
+  claim every worker: Size {
+    if awaited and worker == from and reply is :restored(standing) {
+      @standings.get(worker) is some(noted) and identical(noted, standing)
+    } else {
+      identical(@standings.get(worker), (old @standings).get(worker))
+    }
+  }
+
+  claim match result {
+    :traced(reasons) => @has_planned(reasons)
+    :all_restored => @is_briefing()
+    :waiting | :finished => every worker: Size {
+      if awaited and worker == from {
+        not @unanswered.has(worker)
+      } else {
+        identical(@unanswered.get(worker), (old @unanswered).get(worker))
+      }
+    }
+  }
+
   // The network may repeat a reply, or deliver one after its stage is over.
   if not (@unanswered.get(from) is some(request) and answers(reply, request)) { return :waiting }
   _ = @unanswered.swap_remove(from)
@@ -49,6 +152,9 @@ table answers(reply: Reply, request: Request) -> Bool {
 }
 
 fn Leader.order_restores(edit self) -> List<Reason> {
+  claim @has_planned(result)
+  claim identical(self, Leader { ..old self, unanswered: @unanswered })
+
   histories = List.filled_by(@worker_count, worker => @reports[worker].history)
   survey = Survey.of(histories) else panic("a worker has a save, and its counts only grow")
   plan = survey.plan() else panic("the saves that are kept always include a compatible set")
@@ -57,10 +163,15 @@ fn Leader.order_restores(edit self) -> List<Reason> {
     @unanswered[worker] = :restore(Order { position, fallbacks })
   }
 
-  plan.dependencies.map(dependency => @reason_for(dependency))
+  reasons = plan.dependencies.map(dependency => @reason_for(dependency))
+  prove are_reported(@reports, @worker_count, survey.histories) and is_plan(survey.histories, plan)
+  prove @is_ordering(plan, reasons)
+  reasons
 }
 
 fn Leader.reason_for(self, dependency: Dependency) -> Reason {
+  claim puts_into_words(@reports, dependency, result)
+
   Dependency { receiver, ruled_out, sender, sender_at } = dependency
   report = @reports[receiver]
   Reason {
@@ -74,6 +185,9 @@ fn Leader.reason_for(self, dependency: Dependency) -> Reason {
 }
 
 fn Leader.order_resumes(edit self) {
+  claim @is_briefing()
+  claim identical(self, Leader { ..old self, unanswered: @unanswered })
+
   incarnations = List.filled_by(@worker_count, worker => @standings[worker].incarnation)
   for sender in 0..@worker_count {
     inboxes = List.filled_by(@worker_count, worker => @standings[worker].inboxes[sender])

@@ -3,7 +3,7 @@
 // A round's leader asks everyone, itself included, to pause, then to restore, and then to resume.
 // It waits for all the replies to each request before it makes the next. So nobody does new work
 // until everyone is on the recovery line.
-import ./line { History }
+import ./line { History, Plan }
 import ./state { Inbox }
 
 // If rounds overlap, every node follows the highest.
@@ -34,6 +34,15 @@ pub data Report { history: History, save_names: List<Text> }
 pub data Order {
   position: Size,
   fallbacks: List<Size>,  // For each worker, where this one would go if that one crashed next.
+}
+
+// The order is this worker's part of the plan.
+pub spec fn is_part_of(order: Order, plan: Plan, worker: Int) -> Bool {
+  plan.line.get(worker) == order.position
+    and order.fallbacks.size == plan.fallbacks.size
+    and every crashed, fallback in plan.fallbacks {
+      fallback.get(worker) == order.fallbacks[crashed]
+    }
 }
 
 pub data Standing { incarnation: Size, inboxes: List<Inbox> }
