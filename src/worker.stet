@@ -29,12 +29,41 @@ pub type Worker {
   pub readonly present: State,
   pub readonly known_incarnations: List<Size>,  // This is empty from a crash until it resumes.
 }
+  // The saves are in order, and the present comes after them all.
+  claim every save in @saves { comes_before(save.state, @present) }
+  claim are_in_order(@saves)
+
   // A worker never takes back a message without starting a new incarnation, and never returns to
   // an old one. So a message from abandoned work always carries an old incarnation.
   claim every method {
     @incarnation > old @incarnation
       or (@incarnation == old @incarnation and extends(old @log, @log))
   }
+
+// A state that has taken no more steps than an earlier one is the same state.
+spec fn comes_before(earlier: State, later: State) -> Bool {
+  (earlier.steps < later.steps or identical(earlier, later))
+    and earlier.sent.size == later.sent.size
+    and every to, count in earlier.sent { count <= later.sent[to] }
+}
+
+spec fn are_in_order(saves: [Save]) -> Bool {
+  every later in 0..saves.size {
+    every earlier in 0..later { comes_before(saves[earlier].state, saves[later].state) }
+  }
+}
+
+// The history is the worker's real one: each of its saves, and then its present if that differs.
+pub spec fn Worker.has_history(self, history: History) -> Bool {
+  newest = @saves.last() else return false
+  history.save_count == @saves.size
+    and history.states.size == @saves.size + (if identical(newest.state, @present) { 0 } else { 1 })
+    and every at, then in history.states { identical(then, @state_at(at)) }
+}
+
+pub spec fn Worker.state_at(self, position: Int) -> State {
+  @saves.get(position)?.state else @present
+}
 
 spec fn extends(before: [List<Text>], after: [List<Text>]) -> Bool {
   before.size == after.size and every to in 0..before.size { before[to].is_prefix_of(after[to]) }
@@ -85,11 +114,18 @@ pub fn Worker.receive(edit self, message: Message) -> Receipt {
   :accepted
 }
 
-pub fn Worker.save(edit self, name: Str) { @saves.push(Save { name, state: @present }) }
+pub fn Worker.save(edit self, name: Str) {
+  claim identical(@saves, old @saves + [Save { name, state: @present }])
+  claim identical(self, Worker { ..old self, saves: @saves })
+
+  @saves.push(Save { name, state: @present })
+}
 
 fn Worker.has_unsaved_work(self) -> Bool { @present.steps > @saves[@saves.size - 1].state.steps }
 
 pub fn Worker.history(self) -> History {
+  claim @has_history(result)
+
   var states = @saves.map(save => save.state)
   if @has_unsaved_work() { states.push(@present) }
   History { states, save_count: @saves.size }
@@ -98,6 +134,7 @@ pub fn Worker.history(self) -> History {
 // Loses all that's in memory, and starts from the newest save.
 pub fn Worker.restart(edit self) {
   claim @incarnation > old @incarnation
+  claim identical(@saves, old @saves) and identical(@present, @saves[@saves.size - 1].state)
 
   @known_incarnations.clear()
   @restore(@saves.size - 1)
@@ -105,6 +142,14 @@ pub fn Worker.restart(edit self) {
 
 // Goes to a position in its history. The last one is where it is already.
 pub fn Worker.go_to(edit self, position: Size) {
+  claim identical(@present, (old self).state_at(position))
+  claim identical(@saves, (old @saves).first_items(position + 1))
+
+  // A worker that's told to stay where it is loses nothing, and its messages stay good.
+  claim if identical(@present, old @present) and position >= (old @saves).size - 1 {
+    identical(self, old self)
+  }
+
   latest = if @has_unsaved_work() { @saves.size } else { @saves.size - 1 }
   if position != latest { @restore(position) }
 }
@@ -128,13 +173,39 @@ pub fn Worker.keep_only(edit self, positions: [Size]) -> List<Text> {
     }
   }
 
+  // It keeps no others, names just those, and changes nothing else.
+  claim identical(@saves, saves_at(old @saves, positions))
+  claim result == names_not_at(old @saves, positions)
+  claim identical(self, Worker { ..old self, saves: @saves })
+
   var kept = List<Save>(), discarded = List<Text>()
   for position, save in @saves {
+    invariant identical(kept, saves_at(@saves[..position], positions))
+    invariant discarded == names_not_at(@saves[..position], positions)
+    invariant are_in_order(kept)
+    invariant every earlier in kept {
+      comes_before(earlier.state, @present) and every later in position..@saves.size {
+        comes_before(earlier.state, @saves[later].state)
+      }
+    }
+
     if positions.has(position) { kept.push(save) } else { discarded.push(save.name) }
   }
 
   @saves = kept
   discarded
+}
+
+pub spec fn saves_at(saves: [Save], positions: [Size]) -> [Save] {
+  last = saves.last() else return []
+  earlier = saves_at(saves[..saves.size - 1], positions)
+  if positions.has(saves.size - 1) { earlier + [last] } else { earlier }
+}
+
+pub spec fn names_not_at(saves: [Save], positions: [Size]) -> [Text] {
+  last = saves.last() else return []
+  earlier = names_not_at(saves[..saves.size - 1], positions)
+  if positions.has(saves.size - 1) { earlier } else { earlier + [last.name] }
 }
 
 // Learns everyone's incarnation after a recovery, and what each has received from this worker.
