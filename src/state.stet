@@ -25,6 +25,10 @@ pub fn Inbox.add(edit self, number: Size, name: Str) {
   // The inbox gains this message, and neither gains nor loses any other.
   claim every other: Int { @has(other) == (other == number or (old self).has(other)) }
 
+  // `highest_name` is the name of the message that has the highest number.
+  claim @highest == max(number, old @highest)
+  claim @highest_name == if number > old @highest { name } else { old @highest_name }
+
   if number <= @highest {
     _ = @gaps.swap_remove(number)
     return

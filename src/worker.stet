@@ -33,11 +33,17 @@ pub type Worker {
   claim every save in @saves { comes_before(save.state, @present) }
   claim are_in_order(@saves)
 
+  // The log has the name of each message that the worker remembers sending, and of no other.
+  claim @log.size == @present.sent.size
+  claim every to, names in @log { names.size == @present.sent[to] }
+
   // A worker never takes back a message without starting a new incarnation, and never returns to
-  // an old one. So a message from abandoned work always carries an old incarnation.
+  // an old one. So a message from abandoned work always carries an old incarnation. The messages
+  // that survive a rollback keep their names and numbers.
   claim every method {
-    @incarnation > old @incarnation
-      or (@incarnation == old @incarnation and extends(old @log, @log))
+    @id == old @id
+      and (@incarnation > old @incarnation and extends(@log, old @log)
+        or @incarnation == old @incarnation and extends(old @log, @log))
   }
 
 // A state that has taken no more steps than an earlier one is the same state.
@@ -69,6 +75,26 @@ spec fn extends(before: [List<Text>], after: [List<Text>]) -> Bool {
   before.size == after.size and every to in 0..before.size { before[to].is_prefix_of(after[to]) }
 }
 
+// The worker sent this message, hasn't taken it back, and hasn't rolled back since it made this
+// copy.
+pub spec fn Worker.stands_by(self, message: Message) -> Bool {
+  message.from == @id
+    and message.incarnation == @incarnation
+    and message.to < @present.sent.size
+    and 1 <= message.number <= @present.sent[message.to]
+    and @log.get(message.to)?.get(message.number - 1) == message.name
+}
+
+// These are just the messages that the worker stands by, and that their receivers' inboxes lack.
+pub spec fn Worker.has_in_flight(self, inboxes: [Inbox], messages: [Message]) -> Bool {
+  every message: Message {
+    messages.has(message)
+      == (@stands_by(message)
+        and inboxes.get(message.to) is some(inbox)
+        and not inbox.has(message.number))
+  }
+}
+
 pub fn Worker.new(id: Size, worker_count: Size) -> Worker {
   present = State.new(worker_count)
   Worker {
@@ -83,6 +109,12 @@ pub fn Worker.new(id: Size, worker_count: Size) -> Worker {
 
 pub fn Worker.send(edit self, name: Str, to: Size) -> Message {
   claim result.incarnation == @incarnation and result.number == @present.sent[to]
+  claim @stands_by(result) and result.name == name and result.to == to
+
+  // It counts this one message, and changes nothing else.
+  claim @present.sent == (old @present.sent).with_item_at(to, (old @present.sent)[to] + 1)
+  claim identical(@present.inboxes, old @present.inboxes)
+  claim identical(self, Worker { ..old self, log: @log, present: @present })
 
   @log[to].push(name)
   @present.sent[to] += 1
@@ -106,6 +138,22 @@ pub fn Worker.receive(edit self, message: Message) -> Receipt {
   } else {
     identical(self, old self)
   }
+
+  // No other message is gained or lost, and a reason can name the one with the highest number.
+  claim every from, inbox in @present.inboxes {
+    spec before = (old @present).inboxes[from]
+    if result == :accepted and from == message.from {
+      inbox.highest_name
+          == (if message.number > before.highest { message.name } else { before.highest_name })
+        and every other: Int {
+          other == message.number or inbox.has(other) == before.has(other)
+        }
+    } else {
+      identical(inbox, before)
+    }
+  }
+
+  claim identical(self, Worker { ..old self, present: @present })
 
   if @known_incarnations.get(message.from) != message.incarnation { return :outdated }
   if @present.inboxes[message.from].has(message.number) { return :duplicate }
@@ -135,6 +183,7 @@ pub fn Worker.history(self) -> History {
 pub fn Worker.restart(edit self) {
   claim @incarnation > old @incarnation
   claim identical(@saves, old @saves) and identical(@present, @saves[@saves.size - 1].state)
+  claim @known_incarnations.is_empty()
 
   @known_incarnations.clear()
   @restore(@saves.size - 1)
@@ -212,19 +261,30 @@ pub spec fn names_not_at(saves: [Save], positions: [Size]) -> [Text] {
 // Returns the messages to send again. If nobody has rolled back, those in flight are still good.
 pub fn Worker.resume(edit self, incarnations: [Size], inboxes: [Inbox]) -> List<Message> {
   claim @known_incarnations == incarnations
+  claim identical(self, Worker { ..old self, known_incarnations: @known_incarnations })
+  claim if old @known_incarnations == incarnations {
+    result.is_empty()
+  } else {
+    @has_in_flight(inboxes, result)
+  }
 
   if @known_incarnations == incarnations { return [] }
   @known_incarnations = copy incarnations
   var resent = List<Message>()
-  for to, inbox in inboxes { resent.append(@in_flight(to, inbox)) }
+  for to, inbox in inboxes {
+    invariant @has_in_flight(inboxes[..to], resent)
+
+    resent.append(@in_flight(to, inbox))
+  }
+
   resent
 }
 
 fn Worker.in_flight(self, to: Size, inbox: Inbox) -> List<Message> {
   // These are just the messages that have been sent and not received.
-  claim every number: Int {
-    (any message in result { message.number == number })
-      == (1 <= number <= @present.sent[to] and not inbox.has(number))
+  claim every message: Message {
+    result.has(message)
+      == (@stands_by(message) and message.to == to and not inbox.has(message.number))
   }
 
   inbox.missing(@present.sent[to]).map(number => @message(to, number))
