@@ -1,8 +1,8 @@
 // The rules that each node follows. A node knows only its own worker and the packets that reach it,
 // and it acts by returning effects for its surroundings to carry out.
 import ./leader { Leader }
-import ./protocol { Order, Packet, Reason, Reply, Report, Request, Round, Standing }
-import ./worker { Message, Receipt, Worker }
+import ./protocol { Briefing, Order, Packet, Reason, Reply, Report, Request, Round, Standing }
+import ./worker { Message, Receipt, Worker, names_not_at, saves_at }
 
 // How long a leader waits for a reply before it asks again.
 pub const retry_ticks = 12
@@ -22,10 +22,84 @@ pub data KeptSave { name: Text, needed_for: List<Size> }
 
 pub type Node {
   pub readonly worker: Worker,
-  round: Round = Round { number: 0, leader: 0 },  // This is on storage, and survives a crash.
+  // The round is on storage, and survives a crash.
+  pub readonly round: Round = Round { number: 0, leader: 0 },
   pub readonly phase: Phase = :working,
-  leader: Leader? = none,
+  pub readonly leader: Leader? = none,
   ticks_waited: Size = 0,
+}
+  // Only a packet can put a node to work. Otherwise it's at work only if it was already, in the
+  // same round and knowing the same incarnations.
+  claim every pub method except [handle] {
+    if @phase is :working {
+      old @phase is :working
+        and @round == old @round
+        and @worker.known_incarnations == old @worker.known_incarnations
+    }
+  }
+
+// The packet tells the truth about the node that sends it.
+pub spec fn Node.vouches_for(self, packet: Packet) -> Bool {
+  packet.from == @worker.id and packet.round == @round and match packet.body {
+    :request(request) =>
+      @leader?.unanswered.get(packet.to) is some(asked) and identical(asked, request)
+    :reply(reply) => packet.to == @round.leader and @is_described_by(reply)
+  }
+}
+
+pub spec fn Node.is_described_by(self, reply: Reply) -> Bool {
+  match reply {
+    :paused(report) => @phase is :paused
+      and @worker.has_history(report.history)
+      and report.save_names == @worker.saves.map(save => save.name)
+    :restored(standing) => @phase is :restored
+      and standing.incarnation == @worker.incarnation
+      and identical(standing.inboxes, @worker.present.inboxes)
+    :resumed => @phase is :working
+  }
+}
+
+// All that the node sends, resends or gives as a reason is true.
+pub spec fn Node.vouches_for_all(self, effects: [Effect]) -> Bool {
+  every effect in effects {
+    match effect {
+      :transmit(packet) => @vouches_for(packet)
+      :resend(message) => @worker.stands_by(message)
+      :traced(reasons) => @leader is some(leading) and leading.has_planned(reasons)
+      else => true
+    }
+  }
+}
+
+spec fn is_past(request: Request, phase: Phase) -> Bool {
+  request is :pause and phase is not :paused or request is :restore(_) and phase is :working
+}
+
+// The worker is in the state that the order chose, and has just the saves on its fallbacks.
+pub spec fn has_carried_out(before: Worker, order: Order, after: Worker) -> Bool {
+  identical(after.present, before.state_at(order.position))
+    and identical(
+      after.saves,
+      saves_at(before.saves.first_items(order.position + 1), order.fallbacks),
+    )
+}
+
+// The worker knows the briefing's incarnations. If they're new to it, it resends what's in flight.
+pub spec fn has_resumed(
+  before: Worker,
+  briefing: Briefing,
+  after: Worker,
+  effects: [Effect],
+) -> Bool {
+  after.known_incarnations == briefing.incarnations
+    and after.incarnation == before.incarnation
+    and identical(after.present, before.present)
+    and identical(after.saves, before.saves)
+    and every message: Message {
+      effects.has(:resend(message))
+        == (before.known_incarnations != briefing.incarnations
+          and after.is_in_flight(briefing.inboxes, message))
+    }
 }
 
 pub fn Node.new(id: Size, worker_count: Size) -> Node {
@@ -46,11 +120,18 @@ pub fn Node.save(edit self, name: Str) {
 
 // Returns none during a round, when the message has to wait in the network.
 pub fn Node.receive(edit self, message: Message) -> Receipt? {
+  claim (result is none) == (old @phase is not :working)
+  claim if result is none { identical(self, old self) }
+
   if @phase is :working { @worker.receive(message) } else { none }
 }
 
 // Starts again on another machine, with only what's on storage.
 pub fn Node.restart(edit self) -> List<Effect> {
+  claim @round > old @round and @phase is :paused and @vouches_for_all(result)
+  claim identical(@worker.saves, old @worker.saves)
+  claim @worker.saves.last() is some(newest) and identical(@worker.present, newest.state)
+
   @worker.restart()
   var effects: List<Effect> = [:restarted(@worker.saves[@worker.saves.size - 1].name)]
   effects + @start_round()
@@ -58,6 +139,9 @@ pub fn Node.restart(edit self) -> List<Effect> {
 
 // If nobody has crashed, a round rolls nobody back, and just discards the saves that aren't needed.
 pub fn Node.start_round(edit self) -> List<Effect> {
+  claim @round > old @round and @phase is :paused and @vouches_for_all(result)
+  claim identical(@worker, old @worker)
+
   @join(Round { number: @round.number + 1, leader: @worker.id })
   @leader = Leader.new(@worker.present.sent.size)
   @ask()
@@ -72,6 +156,9 @@ fn Node.join(edit self, round: Round) {
 pub fn Node.is_idle(self) -> Bool { @phase is :working and @leader is none }
 
 pub fn Node.tick(edit self) -> List<Effect> {
+  claim identical(self, Node { ..old self, ticks_waited: @ticks_waited })
+  claim @vouches_for_all(result)
+
   if @leader is none { return [] }
   @ticks_waited += 1
   if @ticks_waited < retry_ticks { [] } else { @ask() }
@@ -79,6 +166,9 @@ pub fn Node.tick(edit self) -> List<Effect> {
 
 // Sends each request that hasn't been answered.
 fn Node.ask(edit self) -> List<Effect> {
+  claim identical(self, Node { ..old self, ticks_waited: 0 })
+  claim @vouches_for_all(result)
+
   @ticks_waited = 0
   leading = @leader else panic("only a leader asks")
   leading.unanswered.map((to, request) => @transmit(to, :request(request)))
@@ -91,6 +181,33 @@ fn Node.transmit(self, to: Size, take body: protocol.Body) -> Effect {
 pub fn Node.handle(edit self, take packet: Packet) -> List<Effect> {
   // A packet from a round that has been overtaken changes nothing.
   claim if (old packet).round < old @round { result.is_empty() and identical(self, old self) }
+  claim @vouches_for_all(result)
+
+  // A packet from a higher round pauses the node first. After that, only the round's own order
+  // restores it, only the round's own briefing puts it back to work, and each does so once.
+  claim if packet.round >= old @round {
+    spec before: Phase = if packet.round > old @round { :paused } else { old @phase }
+    @round == packet.round and match (before, packet.body) {
+      (:paused, :request(:restore(order))) =>
+        @phase is :restored and has_carried_out(old @worker, order, @worker)
+      (:restored, :request(:resume(briefing))) =>
+        @phase is :working and has_resumed(old @worker, briefing, @worker, result)
+      else => @phase == before and identical(@worker, old @worker)
+    }
+  }
+
+  // A request is answered, unless the node has gone past it.
+  claim if packet.round == @round
+      and packet.body is :request(request)
+      and not is_past(request, @phase) {
+    any effect in result { effect is :transmit(answer) and answer.body is :reply(_) }
+  }
+
+  // A leader that goes on from gathering histories to giving orders also gives its reasons.
+  claim if (old @leader)?.unanswered.get(packet.from) is some(:pause)
+      and @leader?.unanswered.get(packet.from) is some(:restore(_)) {
+    any effect in result { effect is :traced(_) }
+  }
 
   if packet.round < @round { return [] }
   if packet.round > @round { @join(packet.round) }
@@ -134,6 +251,11 @@ fn Node.obey(edit self, request: Request) -> List<Effect> {
 }
 
 fn Node.restore(edit self, order: Order) -> Effect {
+  claim has_carried_out(old @worker, order, @worker)
+  claim result is :sorted_saves(_, discarded)
+    and discarded
+      == names_not_at((old @worker.saves).first_items(order.position + 1), order.fallbacks)
+
   @phase = :restored
   @worker.go_to(order.position)
   var kept = List<KeptSave>()

@@ -85,14 +85,13 @@ pub spec fn Worker.stands_by(self, message: Message) -> Bool {
     and @log.get(message.to)?.get(message.number - 1) == message.name
 }
 
-// These are just the messages that the worker stands by, and that their receivers' inboxes lack.
-pub spec fn Worker.has_in_flight(self, inboxes: [Inbox], messages: [Message]) -> Bool {
-  every message: Message {
-    messages.has(message)
-      == (@stands_by(message)
-        and inboxes.get(message.to) is some(inbox)
-        and not inbox.has(message.number))
-  }
+// The worker stands by the message, and its receiver's inbox lacks it.
+pub spec fn Worker.is_in_flight(self, inboxes: [Inbox], message: Message) -> Bool {
+  @stands_by(message) and inboxes.get(message.to) is some(inbox) and not inbox.has(message.number)
+}
+
+spec fn Worker.has_in_flight(self, inboxes: [Inbox], messages: [Message]) -> Bool {
+  every message: Message { messages.has(message) == @is_in_flight(inboxes, message) }
 }
 
 pub fn Worker.new(id: Size, worker_count: Size) -> Worker {
