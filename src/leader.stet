@@ -68,6 +68,40 @@ pub spec fn Leader.is_briefing(self) -> Bool {
   }
 }
 
+// The leader has noted at most this one reply, and each request that's new follows from its notes.
+pub spec fn Leader.has_heard(self, before: Leader, from: Int, reply: Reply) -> Bool {
+  @worker_count == before.worker_count
+    and every worker, report in @reports {
+      before.reports.get(worker) is some(known) and identical(known, report)
+        or worker == from and reply is :paused(heard) and identical(heard, report)
+    }
+    and every worker, standing in @standings {
+      before.standings.get(worker) is some(known) and identical(known, standing)
+        or worker == from and reply is :restored(heard) and identical(heard, standing)
+    }
+    and every worker, request in @unanswered {
+      before.unanswered.get(worker) is some(asked) and identical(asked, request)
+        or @calls_for(worker, request)
+    }
+}
+
+pub spec fn Leader.calls_for(self, to: Int, request: Request) -> Bool {
+  match request {
+    :pause => false
+    :restore(order) => any histories: List<History> {
+      any plan: Plan {
+        are_reported(@reports, @worker_count, histories)
+          and is_plan(histories, plan)
+          and is_part_of(order, plan, to)
+      }
+    }
+    :resume(briefing) => briefing.incarnations.size == @worker_count
+      and every worker, incarnation in briefing.incarnations {
+        @standings.get(worker)?.incarnation == incarnation
+      }
+  }
+}
+
 pub fn Leader.new(worker_count: Size) -> Leader {
   claim result.worker_count == worker_count
   claim result.reports.is_empty() and result.standings.is_empty()
@@ -80,7 +114,7 @@ pub fn Leader.new(worker_count: Size) -> Leader {
 
 pub fn Leader.hear(edit self, from: Size, take reply: Reply) -> Progress {
   spec awaited = (old @unanswered).get(from) is some(request) and answers(old reply, request)
-  claim @worker_count == old @worker_count
+  claim @has_heard(old self, from, reply)
   claim if not awaited { identical(self, old self) }
 
   // It moves on just when the last reply that it's waiting for comes.
@@ -153,6 +187,7 @@ table answers(reply: Reply, request: Request) -> Bool {
 
 fn Leader.order_restores(edit self) -> List<Reason> {
   claim @has_planned(result)
+  claim every worker, request in @unanswered { @calls_for(worker, request) }
   claim identical(self, Leader { ..old self, unanswered: @unanswered })
 
   histories = List.filled_by(@worker_count, worker => @reports[worker].history)
@@ -186,10 +221,15 @@ fn Leader.reason_for(self, dependency: Dependency) -> Reason {
 
 fn Leader.order_resumes(edit self) {
   claim @is_briefing()
+  claim every worker, request in @unanswered { @calls_for(worker, request) }
   claim identical(self, Leader { ..old self, unanswered: @unanswered })
 
   incarnations = List.filled_by(@worker_count, worker => @standings[worker].incarnation)
   for sender in 0..@worker_count {
+    invariant every worker, request in @unanswered {
+      worker < @worker_count and (worker >= sender or @calls_for(worker, request))
+    }
+
     inboxes = List.filled_by(@worker_count, worker => @standings[worker].inboxes[sender])
     @unanswered[sender] = :resume(Briefing { incarnations, inboxes })
   }

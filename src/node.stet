@@ -28,6 +28,8 @@ pub type Node {
   pub readonly leader: Leader? = none,
   ticks_waited: Size = 0,
 }
+  claim every pub method { @worker.follows(old @worker) }
+
   // Only a packet can put a node to work. Otherwise it's at work only if it was already, in the
   // same round and knowing the same incarnations.
   claim every pub method except [handle] {
@@ -194,6 +196,16 @@ pub fn Node.handle(edit self, take packet: Packet) -> List<Effect> {
         @phase is :working and has_resumed(old @worker, briefing, @worker, result)
       else => @phase == before and identical(@worker, old @worker)
     }
+  }
+
+  // A leader only hears the replies of its own round.
+  claim if @leader is some(leading) {
+    @round == old @round
+      and old @leader is some(before)
+      and (identical(leading, before)
+        or packet.round == @round
+          and packet.body is :reply(reply)
+          and leading.has_heard(before, packet.from, reply))
   }
 
   // A request is answered, unless the node has gone past it.

@@ -40,11 +40,13 @@ pub type Worker {
   // A worker never takes back a message without starting a new incarnation, and never returns to
   // an old one. So a message from abandoned work always carries an old incarnation. The messages
   // that survive a rollback keep their names and numbers.
-  claim every method {
-    @id == old @id
-      and (@incarnation > old @incarnation and extends(@log, old @log)
-        or @incarnation == old @incarnation and extends(old @log, @log))
-  }
+  claim every method { @follows(old self) }
+
+pub spec fn Worker.follows(self, before: Worker) -> Bool {
+  @id == before.id
+    and (@incarnation > before.incarnation and extends(@log, before.log)
+      or @incarnation == before.incarnation and extends(before.log, @log))
+}
 
 // A state that has taken no more steps than an earlier one is the same state.
 spec fn comes_before(earlier: State, later: State) -> Bool {

@@ -1,0 +1,121 @@
+// Why a World keeps its rules.
+//
+// Whatever is in the network, or in a leader's notes, says something about a node in some round.
+// Each such statement is worded so that it stays true: either the node is still like that, or it
+// has gone on to a higher round. So it doesn't matter how late or how often a packet arrives.
+part of world
+
+spec fn is_true_request(nodes: [Node], round: Round, request: Request) -> Bool {
+  match request {
+    :pause | :restore(_) => true
+    :resume(briefing) => are_current(nodes, round, briefing.incarnations)
+  }
+}
+
+spec fn is_true_reply(nodes: [Node], round: Round, from: Int, reply: Reply) -> Bool {
+  0 <= from < nodes.size and match reply {
+    :paused(_) | :resumed => true
+    :restored(standing) => has_restored(nodes[from], round, standing.incarnation)
+  }
+}
+
+spec fn is_true_packet(nodes: [Node], packet: Packet) -> Bool {
+  match packet.body {
+    :request(request) => is_true_request(nodes, packet.round, request)
+    :reply(reply) => is_true_reply(nodes, packet.round, packet.from, reply)
+  }
+}
+
+spec fn has_true_notes(nodes: [Node], round: Round, leading: Leader) -> Bool {
+  leading.worker_count == nodes.size
+    and every from, standing in leading.standings {
+      from < nodes.size and has_restored(nodes[from], round, standing.incarnation)
+    }
+    and every _, request in leading.unanswered { is_true_request(nodes, round, request) }
+}
+
+// All that this node believes about the nodes is true.
+spec fn is_well_informed(nodes: [Node], each: Node) -> Bool {
+  (each.phase is not :working or are_current(nodes, each.round, each.worker.known_incarnations))
+    and (if each.leader is some(leading) {
+      has_true_notes(nodes, each.round, leading)
+    } else {
+      true
+    })
+}
+
+spec fn has_sent(each: Node, message: Message) -> Bool {
+  message.incarnation < each.worker.incarnation or each.worker.stands_by(message)
+}
+
+spec fn is_sound(nodes: [Node], packets: [Packet], messages: [Message]) -> Bool {
+  every id, each in nodes {
+    each.worker.id == id
+      and each.worker.present.sent.size == nodes.size
+      and is_well_informed(nodes, each)
+  }
+    and every packet in packets { is_true_packet(nodes, packet) }
+    and every message in messages {
+      message.from < nodes.size and has_sent(nodes[message.from], message)
+    }
+}
+
+// What every action of a node keeps to. It takes back nothing that the node has said.
+spec fn is_step(before: Node, after: Node) -> Bool {
+  after.worker.id == before.worker.id
+    and after.worker.present.sent.size == before.worker.present.sent.size
+    and after.round >= before.round
+    and (before.phase is :paused or has_restored(after, before.round, before.worker.incarnation))
+    and every message: Message {
+      if has_sent(before, message) { has_sent(after, message) }
+    }
+}
+
+proof fn step_is_sound(
+  nodes: [Node],
+  packets: [Packet],
+  messages: [Message],
+  id: Size,
+  after: Node,
+  effects: [Effect],
+) {
+  require is_sound(nodes, packets, messages)
+  require id < nodes.size and is_step(nodes[id], after), after.vouches_for_all(effects)
+  require is_well_informed(nodes, after)
+
+  spec next = nodes.with_item_at(id, after)
+  claim is_sound(next, packets, messages)
+  claim every effect in effects {
+    if effect is :transmit(packet) { is_true_packet(next, packet) }
+  }
+}
+
+proof fn notes_stay_true(
+  nodes: [Node],
+  round: Round,
+  before: Leader,
+  after: Leader,
+  from: Size,
+  reply: Reply,
+) {
+  require has_true_notes(nodes, round, before), is_true_reply(nodes, round, from, reply)
+  require after.has_heard(before, from, reply)
+  claim has_true_notes(nodes, round, after)
+
+  prove every worker, standing in after.standings {
+    worker < nodes.size and has_restored(nodes[worker], round, standing.incarnation)
+  }
+
+  prove every worker, request in after.unanswered { is_true_request(nodes, round, request) } by {
+    if after.calls_for(worker, request) { request_is_true(nodes, round, after, worker, request) }
+  }
+}
+
+proof fn request_is_true(nodes: [Node], round: Round, leading: Leader, to: Size, request: Request) {
+  require leading.calls_for(to, request), leading.worker_count == nodes.size
+  require every worker, standing in leading.standings {
+    worker < nodes.size and has_restored(nodes[worker], round, standing.incarnation)
+  }
+
+  claim is_true_request(nodes, round, request)
+}

@@ -1,0 +1,41 @@
+// A World in which nothing ever happened would keep its claims too, so these run some recoveries.
+
+// Delivers each packet once, in order, from this one on.
+fn World.finish(edit self, first: Size) {
+  var next = first
+  while next < @packets.size {
+    @deliver_packet(next)
+    next += 1
+  }
+}
+
+test "an abandoned message is ignored once the round has reached its receiver" {
+  var world = World.new(2)
+  world.send(0, "m1", 1)
+  world.crash(0)
+  world.deliver_packet(1)
+  expect world.deliver_message(0) is none
+  world.finish(0)
+  expect world.deliver_message(0) == :outdated
+}
+
+test "one that's accepted before that is forgotten again" {
+  var world = World.new(2)
+  world.send(0, "m1", 1)
+  world.crash(0)
+  expect world.deliver_message(0) == :accepted
+  world.finish(0)
+  expect world.nodes.all(each => each.is_idle() and each.worker.present.steps == 0)
+}
+
+test "an old round's briefing doesn't put a node back to work" {
+  var world = World.new(2)
+  world.tidy(0)
+  world.finish(0)
+  old_count = world.packets.size
+  world.crash(1)
+  for at in 0..old_count { world.deliver_packet(at) }
+  expect world.nodes[1].phase is :paused
+  world.finish(old_count)
+  expect world.nodes.all(each => each.is_idle() and each.worker.known_incarnations == [0, 1])
+}
