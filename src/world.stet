@@ -4,18 +4,24 @@
 // any number of times, or never. Any node may crash or begin a round at any moment, and may work
 // whenever it isn't in one. Each of those is a method, and World's claims hold after all of them.
 import ./leader { Leader }
-import ./node { Effect, Node }
-import ./protocol { Packet, Reply, Request, Round }
-import ./worker { Message, Receipt }
+import ./line { History, Plan, is_plan }
+import ./node { Effect, Node, has_carried_out }
+import ./protocol { Order, Packet, Reply, Request, Round, is_part_of }
+import ./worker { Message, Receipt, Worker }
 
-part proofs/world
+part proofs/world, proofs/orders
+
+// Each worker as it really was when it paused for a round. The key is the round and the worker.
+type Pauses = Map<(Round, Size), Worker>
 
 pub type World {
   pub readonly nodes: List<Node>,
   pub readonly packets: List<Packet> = [],
   pub readonly messages: List<Message> = [],
+  pauses: Pauses = Map(),
 }
   claim is_sound(@nodes, @packets, @messages)
+  claim is_orderly(@nodes, @pauses, @packets)
 
   // A node is only at work once everyone has restored in its round, and it knows the incarnation
   // that each of them has. The exception is one that has since gone on to a higher round.
@@ -24,6 +30,67 @@ pub type World {
       are_current(@nodes, each.round, each.worker.known_incarnations)
     }
   }
+
+  // A node that has restored has carried out its part of the plan for everyone's real histories.
+  // So it's on the recovery line, and has just the saves that are on a fallback.
+  claim every id, each in @nodes {
+    if each.phase is :restored {
+      is_on_plan(@pauses, @nodes.size, each.round, id, each.worker)
+    }
+  }
+
+  // Of the nodes that have restored in a round, or gone back to work after it, none remembers a
+  // message that another hasn't sent.
+  claim are_compatible(@nodes)
+
+  // So whenever all the nodes are at work, nobody does.
+  claim if every each in @nodes { each.phase is :working } {
+    every receiver in @nodes {
+      every sender in @nodes { not has_orphan(receiver.worker, sender.worker) }
+    }
+  }
+
+spec fn has_orphan(receiver: Worker, sender: Worker) -> Bool {
+  inbox = receiver.present.inboxes.get(sender.id) else return false
+  inbox.highest > (sender.present.sent.get(receiver.id) else 0)
+}
+
+spec fn are_compatible(nodes: [Node]) -> Bool {
+  every receiver in nodes {
+    every sender in nodes {
+      if receiver.round == sender.round
+          and receiver.phase is not :paused
+          and sender.phase is not :paused {
+        not has_orphan(receiver.worker, sender.worker)
+      }
+    }
+  }
+}
+
+spec fn is_on_plan(pauses: Pauses, count: Int, round: Round, id: Size, after: Worker) -> Bool {
+  before = pauses.get((round, id)) else return false
+  any order: Order {
+    is_ordered(pauses, count, round, id, order) and has_carried_out(before, order, after)
+  }
+}
+
+spec fn is_ordered(pauses: Pauses, count: Int, round: Round, id: Int, order: Order) -> Bool {
+  any histories: List<History> {
+    any plan: Plan {
+      are_real(pauses, count, round, histories)
+        and is_plan(histories, plan)
+        and is_part_of(order, plan, id)
+    }
+  }
+}
+
+spec fn are_real(pauses: Pauses, count: Int, round: Round, histories: [History]) -> Bool {
+  histories.size == count and every id, history in histories { is_real(pauses, round, id, history) }
+}
+
+spec fn is_real(pauses: Pauses, round: Round, id: Size, history: History) -> Bool {
+  pauses.get((round, id)) is some(paused) and paused.has_history(history)
+}
 
 spec fn are_current(nodes: [Node], round: Round, incarnations: [Size]) -> Bool {
   incarnations.size == nodes.size
@@ -78,7 +145,13 @@ pub fn World.deliver_packet(edit self, at: Size) {
         and packet.body is :reply(reply)
         and not identical(leading, before) {
       notes_stay_true(@nodes, after.round, before, leading, packet.from, reply)
+      notes_stay_real(@pauses, @nodes.size, after.round, before, leading, packet.from, reply)
     }
+  }
+
+  proof if @nodes[packet.to].phase is :paused and after.phase is :restored {
+    prove is_on_plan(@pauses, @nodes.size, after.round, packet.to, after.worker)
+    restoring_is_compatible(@nodes, @pauses, packet.to, after)
   }
 
   @record(packet.to, after, effects)
@@ -113,11 +186,16 @@ pub fn World.deliver_message(edit self, at: Size) -> Receipt? {
 fn World.record(edit self, id: Size, after: Node, effects: [Effect]) {
   proved require id < @nodes.size and is_step(@nodes[id], after) and after.vouches_for_all(effects)
   proved require is_well_informed(@nodes, after)
+  proved require is_orderly_step(@nodes, @pauses, id, after)
 
   proof step_is_sound(@nodes, @packets, @messages, id, after, effects)
+  spec (nodes, pauses) = (@nodes, @pauses)
+  if after.round > @nodes[id].round { @pauses[(after.round, id)] = after.worker }
+  proof step_is_orderly(nodes, pauses, @pauses, @packets, id, after, effects)
   @nodes[id] = after
   for effect in effects {
     invariant is_sound(@nodes, @packets, @messages)
+    invariant is_orderly(@nodes, @pauses, @packets)
 
     if effect is :transmit(packet) { @packets.push(packet) }
     if effect is :resend(message) { @messages.push(message) }
