@@ -2,7 +2,7 @@
 // that hasn't been sent.
 import ./state { State }
 
-part fallbacks, proofs/line, proofs/fallbacks
+part fallbacks, discards, proofs/line, proofs/fallbacks, proofs/discards
 
 // The states that a worker could continue from, oldest first. These are its saves, and then its
 // present state if it has done anything since the last of them.

@@ -1,4 +1,6 @@
+import random
 import ./state { Inbox }
+import ./worker { Worker }
 
 // The state of one of two workers, by what it has sent to the other and heard from it.
 fn pair_state(worker: Size, sent_count: Size, heard_count: Size) -> State {
@@ -57,4 +59,86 @@ test "even a worker's newest save may be useless" {
   survey =
     pair_survey(pair_history(0, [(0, 0), (0, 1), (1, 1)], 2), pair_history(1, [(0, 0), (1, 1)], 1))
   expect survey.plan()?.fallbacks == [[0, 0], [0, 0]]
+}
+
+fn plan_for(workers: [Worker]) -> Plan {
+  Survey.of(workers.map(each => each.history()))?.plan() else panic("there's always a plan")
+}
+
+// Where each state in the first worker's history is in the second's.
+fn places_in(kept: Worker, all: Worker) -> List<Size> {
+  var places: List<Size> = kept.saves.map(
+    save => all.saves.find_where(other => other.name == save.name) else panic("no such save")
+  )
+  if kept.history().states.size > places.size { places.push(all.saves.size) }
+  places
+}
+
+// Recovers both clusters, though only the first discards.
+fn recover_both(edit kept: List<Worker>, edit all: List<Worker>) -> Recovery {
+  recovery = Recovery {
+    all: all.map(each => each.history()),
+    kept: kept.map(each => each.history()),
+    places: List.filled_by(all.size, id => places_in(kept[id], all[id])),
+    ideal: plan_for(all),
+    real: plan_for(kept),
+  }
+
+  for id in 0..all.size {
+    all[id].go_to(recovery.ideal.line[id])
+    kept[id].go_to(recovery.real.line[id])
+    _ = kept[id].keep_only(recovery.real.fallbacks.map(fallback => fallback[id]))
+    expect kept[id].present == all[id].present
+  }
+
+  for id in 0..all.size {
+    _ = all[id].resume(all.map(each => each.incarnation), [])
+    _ = kept[id].resume(kept.map(each => each.incarnation), [])
+  }
+
+  recovery
+}
+
+type WorkerCount = Int where 1 <= it <= 4
+
+fn random_run(count: WorkerCount, seed: Int) -> List<Recovery> {
+  // The proof in discards.stet starts from is_run, and would say nothing if real runs didn't fit
+  // it.
+  tested claim is_run(result)
+
+  var rng = random.new(seed), recoveries = List<Recovery>()
+  var all = List.filled_by(count, id => Worker.new(id, count)), kept = copy all
+  for round in 0..5 {
+    for turn in 0..8 {
+      (id, to, name) = (rng.below(count), rng.below(count), "{round}.{turn}")
+      if rng.chance(0.4) {
+        all[id].save(name)
+        kept[id].save(name)
+      } else {
+        expect all[to].receive(all[id].send(name, to)) == :accepted
+        expect kept[to].receive(kept[id].send(name, to)) == :accepted
+      }
+    }
+
+    for id in 0..count {
+      if not rng.chance(0.3) { continue }
+      all[id].restart()
+      kept[id].restart()
+    }
+
+    recoveries.push(recover_both(edit kept, edit all))
+  }
+
+  recoveries
+}
+
+test "real workers' recoveries are what the proof about discarding supposes" {
+  count = each(1..=4)
+  var discarded = 0
+  for seed in 0..20 {
+    last = random_run(count, seed)[4]
+    discarded += last.all.sum(each => each.save_count) - last.kept.sum(each => each.save_count)
+  }
+
+  expect discarded >= 20
 }

@@ -2,12 +2,24 @@
 //
 // Say that a worker is *thrown back* if the later line puts it on one of today's saves. Move each
 // such worker to the earliest save that it has on the fallback of any thrown-back worker. That's no
-// earlier than it was, and the result is compatible. But the later line is the latest compatible
-// one, so nobody moved, and each was on a fallback already.
+// earlier than it was, and the result is compatible. But the later line is *settled*, so nobody
+// moved, and each was on a fallback already.
 part of line
 
 spec fn is_thrown_back(histories: [History], line: [Size], later: [Size], worker: Int) -> Bool {
   0 <= worker < later.size and later[worker] < saves_left(histories, line, worker)
+}
+
+// The later line is compatible, and nobody who's thrown back could use a later save of today's. A
+// later recovery's line is settled, since it's the latest compatible one, and so are its fallbacks.
+spec fn is_settled(histories: [History], line: [Size], future: [History], later: [Size]) -> Bool {
+  is_compatible(future, later) and every other: Line {
+    if is_compatible(future, other) and every worker in 0..later.size {
+      other[worker] == later[worker] or is_thrown_back(histories, line, other, worker)
+    } {
+      is_no_later(other, later)
+    }
+  }
 }
 
 spec fn position_on(fallbacks: [Line], crashed: Int, worker: Int) -> Size {
@@ -109,7 +121,7 @@ proof fn fallbacks_cover(
   require only_grows(histories), is_compatible(histories, line)
   require line.size <= 1 << 48, fallbacks.size == line.size
   require every crashed, fallback in fallbacks { is_fallback(histories, line, crashed, fallback) }
-  require is_future(histories, line, future), is_recovery_line(future, later)
+  require is_future(histories, line, future), is_settled(histories, line, future, later)
   claim is_covered(histories, line, fallbacks, later)
 
   spec today = range_list(0, line.size)
@@ -137,6 +149,6 @@ proof fn fallbacks_cover(
 
   moved_is_compatible(histories, line, fallbacks, future, later, moved)
 
-  // The later line is the latest compatible one, so nobody moved.
+  // The later line is settled, so nobody moved.
   prove is_no_later(moved, later)
 }
