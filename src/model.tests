@@ -81,6 +81,21 @@ fn Model.needed_saves(self) -> List<Set<Text>> {
   needed
 }
 
+// For each worker, the saves that a single crash would send it back to, and whose crash that is.
+fn Model.culprits(self) -> List<Map<Text, List<Size>>> {
+  var culprits = List.filled(@pasts.size, Map<Text, List<Size>>())
+  choices = @compatible_choices()
+  for crashed in 0..@pasts.size {
+    for id, past in latest(choices, [crashed]) {
+      if (id == crashed or past != @pasts[id]) and past.last() is some(:saved(name)) {
+        culprits[id].get_or_insert(name, []).push(crashed)
+      }
+    }
+  }
+
+  culprits
+}
+
 fn Model.is_in_flight(self, name: Str) -> Bool {
   @pasts.any(past => past.has(:sent(name))) and not @pasts.any(past => past.has(:received(name)))
 }
@@ -130,7 +145,7 @@ fn check_incident(edit real: Cluster, edit model: Model, upsets: [Upset], sent: 
   crashed: List<Int> = triggers.filter(each => each.cause is :crash).map(each => Int(each.worker))
   before = model.pasts
   model.pasts = model.recovered(crashed)
-  needed = model.needed_saves()
+  (needed, culprits) = (model.needed_saves(), model.culprits())
   var reasons = List<Reason>()
   for event in events {
     if event.what is :traced(traced) { reasons += traced }
@@ -150,6 +165,7 @@ fn check_incident(edit real: Cluster, edit model: Model, upsets: [Upset], sent: 
     expect (fates[id].restored is not none) == (crashed.has(id) or past != before[id])
     expect Set.of(real.nodes[id].worker.saves.map(save => save.name)) == needed[id]
     expect Set.of(fates[id].kept.map(save => save.name)) == needed[id]
+    expect Map.of(fates[id].kept, save => (save.name, save.needed_for)) == culprits[id]
     in_flight = sent.filter(each => each.from == id and model.is_in_flight(each.name))
     expect fates[id].resent.map(message => message.name).sorted()
       == if crashed.is_empty() { [] } else { in_flight.map(each => each.name).sorted() }
@@ -247,6 +263,7 @@ type Scramble {
   model: Model,
   packets: List<Packet> = [],
   messages: List<Message> = [],
+  delivered: Set<Int> = Set(),  // These copies have reached a node that was at work.
   finished_rounds: Size = 0,
 }
 
@@ -278,7 +295,9 @@ fn Scramble.deliver_packet(edit self, at: Int) {
 
 fn Scramble.deliver_message(edit self, at: Int) {
   message = @messages[at]
-  if @nodes[message.to].receive(message) != :accepted { return }
+  receipt = @nodes[message.to].receive(message) else return
+  @delivered.add(at)
+  if receipt != :accepted { return }
   expect not @model.pasts[message.to].has(:received(message.name))
   @model.pasts[message.to].push(:received(message.name))
 }
@@ -337,6 +356,13 @@ fn check_scramble(count: WorkerCount, seed: Int) -> Size {
   }
 
   expect world.nodes.all(each => each.is_idle())
+
+  // Nothing in flight depends on the network repeating a copy that has arrived already.
+  for at in 0..world.messages.size {
+    if not world.delivered.has(at) { world.deliver_message(at) }
+  }
+
+  expect not world.messages.any(message => world.model.is_in_flight(message.name))
 
   // Every message that still stands can then be received, and no other can.
   for at in 0..world.messages.size { world.deliver_message(at) }
