@@ -102,10 +102,17 @@ pub spec fn Leader.calls_for(self, to: Int, request: Request) -> Bool {
   }
 }
 
+// The leader has heard nothing yet, and is asking everyone to pause.
+pub spec fn Leader.is_starting(self, worker_count: Int) -> Bool {
+  @worker_count == worker_count
+    and @reports.is_empty()
+    and @standings.is_empty()
+    and every worker in 0..worker_count { @unanswered.has(worker) }
+    and every _, request in @unanswered { request is :pause }
+}
+
 pub fn Leader.new(worker_count: Size) -> Leader {
-  claim result.worker_count == worker_count
-  claim result.reports.is_empty() and result.standings.is_empty()
-  claim every worker in 0..worker_count { result.unanswered.get(worker) is some(:pause) }
+  claim result.is_starting(worker_count)
 
   var leader = Leader { worker_count, unanswered: Map() }
   for worker in 0..worker_count { leader.unanswered[worker] = :pause }
@@ -193,13 +200,17 @@ fn Leader.order_restores(edit self) -> List<Reason> {
   histories = List.filled_by(@worker_count, worker => @reports[worker].history)
   survey = Survey.of(histories) else panic("a worker has a save, and its counts only grow")
   plan = survey.plan() else panic("the saves that are kept always include a compatible set")
+  prove are_reported(@reports, @worker_count, survey.histories) and is_plan(survey.histories, plan)
   for worker, position in plan.line {
+    invariant every to, request in @unanswered {
+      to < @worker_count and (to >= worker or @calls_for(to, request))
+    }
+
     fallbacks = plan.fallbacks.map(fallback => fallback[worker])
     @unanswered[worker] = :restore(Order { position, fallbacks })
   }
 
   reasons = plan.dependencies.map(dependency => @reason_for(dependency))
-  prove are_reported(@reports, @worker_count, survey.histories) and is_plan(survey.histories, plan)
   prove @is_ordering(plan, reasons)
   reasons
 }

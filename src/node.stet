@@ -131,6 +131,7 @@ pub fn Node.receive(edit self, message: Message) -> Receipt? {
 // Starts again on another machine, with only what's on storage.
 pub fn Node.restart(edit self) -> List<Effect> {
   claim @round > old @round and @phase is :paused and @vouches_for_all(result)
+  claim @leader is some(leading) and leading.is_starting(@worker.present.sent.size)
   claim identical(@worker.saves, old @worker.saves)
   claim @worker.saves.last() is some(newest) and identical(@worker.present, newest.state)
 
@@ -142,6 +143,7 @@ pub fn Node.restart(edit self) -> List<Effect> {
 // If nobody has crashed, a round rolls nobody back, and just discards the saves that aren't needed.
 pub fn Node.start_round(edit self) -> List<Effect> {
   claim @round > old @round and @phase is :paused and @vouches_for_all(result)
+  claim @leader is some(leading) and leading.is_starting(@worker.present.sent.size)
   claim identical(@worker, old @worker)
 
   @join(Round { number: @round.number + 1, leader: @worker.id })
