@@ -230,15 +230,6 @@ pub fn Worker.keep_only(edit self, positions: [Size]) -> List<Text> {
 
   var kept = List<Save>(), discarded = List<Text>()
   for position, save in @saves {
-    invariant identical(kept, saves_at(@saves[..position], positions))
-    invariant discarded == names_not_at(@saves[..position], positions)
-    invariant are_in_order(kept)
-    invariant every earlier in kept {
-      comes_before(earlier.state, @present) and every later in position..@saves.size {
-        comes_before(earlier.state, @saves[later].state)
-      }
-    }
-
     if positions.has(position) { kept.push(save) } else { discarded.push(save.name) }
   }
 
@@ -272,12 +263,7 @@ pub fn Worker.resume(edit self, incarnations: [Size], inboxes: [Inbox]) -> List<
   if @known_incarnations == incarnations { return [] }
   @known_incarnations = copy incarnations
   var resent = List<Message>()
-  for to, inbox in inboxes {
-    invariant @has_in_flight(inboxes[..to], resent)
-
-    resent.append(@in_flight(to, inbox))
-  }
-
+  for to, inbox in inboxes { resent.append(@in_flight(to, inbox)) }
   resent
 }
 

@@ -150,7 +150,6 @@ pub fn World.deliver_packet(edit self, at: Size) {
   }
 
   proof if @nodes[packet.to].phase is :paused and after.phase is :restored {
-    prove is_on_plan(@pauses, @nodes.size, after.round, packet.to, after.worker)
     restoring_is_compatible(@nodes, @pauses, packet.to, after)
   }
 
@@ -195,7 +194,6 @@ fn World.record(edit self, id: Size, after: Node, effects: [Effect]) {
   @nodes[id] = after
   for effect in effects {
     invariant is_sound(@nodes, @packets, @messages)
-    invariant is_orderly(@nodes, @pauses, @packets)
 
     if effect is :transmit(packet) { @packets.push(packet) }
     if effect is :resend(message) { @messages.push(message) }

@@ -33,6 +33,8 @@ proof fn enough_is_kept(last: Recovery, next: Recovery) {
   settled_is_kept(last, next, next.ideal.line)
   prove every crashed, fallback in next.ideal.fallbacks { next.has_kept_line(fallback) } by {
     fallback_is_settled(last.all, last.ideal.line, next.all, next.ideal.line, crashed, fallback)
+
+    // So the last recovery's fallbacks cover this one.
     settled_is_kept(last, next, fallback)
   }
 }
@@ -87,24 +89,6 @@ proof fn both_carry_over(recovery: Recovery, real: [Size], ideal: [Size]) {
   claim is_same_line(recovery.places, lowered(recovery, ideal), ideal)
   claim is_compatible(recovery.all, raised(recovery, real))
   claim is_compatible(recovery.kept, lowered(recovery, ideal))
-
-  same_line_is_as_compatible(recovery, real, raised(recovery, real))
-  same_line_is_as_compatible(recovery, lowered(recovery, ideal), ideal)
-}
-
-proof fn same_line_is_as_compatible(recovery: Recovery, kept: [Size], all: [Size]) {
-  require is_selection(recovery.all, recovery.kept, recovery.places),
-    is_same_line(recovery.places, kept, all)
-  claim is_compatible(recovery.kept, kept) == is_compatible(recovery.all, all)
-
-  prove every worker in 0..kept.size {
-    every other in 0..kept.size {
-      heard(recovery.kept, worker, kept[worker], other)
-          == heard(recovery.all, worker, all[worker], other)
-        and sent(recovery.kept, worker, kept[worker], other)
-          == sent(recovery.all, worker, all[worker], other)
-    }
-  }
 }
 
 proof fn lines_agree(recovery: Recovery) {
@@ -112,6 +96,8 @@ proof fn lines_agree(recovery: Recovery) {
   claim is_same_line(recovery.places, recovery.real.line, recovery.ideal.line)
 
   both_carry_over(recovery, recovery.real.line, recovery.ideal.line)
+
+  // Each is the latest of its kind, so neither is later than the other.
   prove is_no_later(raised(recovery, recovery.real.line), recovery.ideal.line)
   prove is_no_later(lowered(recovery, recovery.ideal.line), recovery.real.line)
 }
@@ -125,8 +111,6 @@ proof fn fallbacks_agree(recovery: Recovery, crashed: Int) {
   claim is_same_line(recovery.places, real, ideal)
 
   both_carry_over(recovery, real, ideal)
-  prove survives_crash(recovery.all, recovery.ideal.line, crashed, raised(recovery, real))
-  prove survives_crash(recovery.kept, recovery.real.line, crashed, lowered(recovery, ideal))
   prove is_no_later(raised(recovery, real), ideal)
   prove is_no_later(lowered(recovery, ideal), real)
 }

@@ -132,6 +132,8 @@ proof fn fallbacks_cover(
     })
 
   today_is_compatible(histories, line, future, later, today)
+
+  // That line survives the crash of each thrown-back worker, so it's no later than their fallbacks.
   prove every crashed in 0..line.size {
     if is_thrown_back(histories, line, later, crashed) { is_no_later(today, fallbacks[crashed]) }
   }

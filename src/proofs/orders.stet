@@ -64,12 +64,6 @@ proof fn orders_last(pauses: Pauses, later: Pauses, count: Int) {
       }
     }
   }
-
-  prove every round: Round {
-    every histories: List<History> {
-      if are_real(pauses, count, round, histories) { are_real(later, count, round, histories) }
-    }
-  }
 }
 
 proof fn step_is_orderly(
@@ -109,8 +103,6 @@ proof fn notes_stay_real(
   require if reply is :paused(report) { is_real(pauses, round, from, report.history) }
   require after.has_heard(before, from, reply)
   claim has_real_notes(pauses, count, round, after)
-
-  prove every id, report in after.reports { is_real(pauses, round, id, report.history) }
 }
 
 proof fn restoring_is_compatible(nodes: [Node], pauses: Pauses, id: Size, after: Node) {
@@ -131,10 +123,7 @@ proof fn restoring_is_compatible(nodes: [Node], pauses: Pauses, id: Size, after:
     }
   } by {
     plan_has_no_orphan(pauses, nodes.size, after.round, each.worker, after.worker)
-    plan_has_no_orphan(pauses, nodes.size, after.round, after.worker, each.worker)
   }
-
-  plan_has_no_orphan(pauses, nodes.size, after.round, after.worker, after.worker)
 }
 
 proof fn plan_has_no_orphan(
@@ -173,6 +162,7 @@ proof fn is_on_its_line(
   claim after.id < count
     and identical(after.present, histories[after.id].states[plan.line[after.id]])
 
+  // The worker's own order came from the same histories, and so from the same line.
   prove every other: List<History> {
     every other_plan: Plan {
       if are_real(pauses, count, round, other) and is_plan(other, other_plan) {

@@ -101,21 +101,4 @@ proof fn notes_stay_true(
   require has_true_notes(nodes, round, before), is_true_reply(nodes, round, from, reply)
   require after.has_heard(before, from, reply)
   claim has_true_notes(nodes, round, after)
-
-  prove every worker, standing in after.standings {
-    worker < nodes.size and has_restored(nodes[worker], round, standing.incarnation)
-  }
-
-  prove every worker, request in after.unanswered { is_true_request(nodes, round, request) } by {
-    if after.calls_for(worker, request) { request_is_true(nodes, round, after, worker, request) }
-  }
-}
-
-proof fn request_is_true(nodes: [Node], round: Round, leading: Leader, to: Size, request: Request) {
-  require leading.calls_for(to, request), leading.worker_count == nodes.size
-  require every worker, standing in leading.standings {
-    worker < nodes.size and has_restored(nodes[worker], round, standing.incarnation)
-  }
-
-  claim is_true_request(nodes, round, request)
 }
