@@ -14,20 +14,24 @@ part proofs/world, proofs/orders
 // Each worker as it really was when it paused for a round. The key is the round and the worker.
 type Pauses = Map<(Round, Size), Worker>
 
+// The round in which each incarnation ended. The key is the worker and the incarnation.
+type Endings = Map<(Size, Size), Round>
+
 pub type World {
   pub readonly nodes: List<Node>,
   pub readonly packets: List<Packet> = [],
   pub readonly messages: List<Message> = [],
   pauses: Pauses = Map(),
+  endings: Endings = Map(),
 }
-  claim is_sound(@nodes, @packets, @messages)
+  claim is_sound(@nodes, @endings, @packets, @messages)
   claim is_orderly(@nodes, @pauses, @packets)
 
   // A node is only at work once everyone has restored in its round, and it knows the incarnation
-  // that each of them has. The exception is one that has since gone on to a higher round.
+  // that each of them had then. Only a higher round can have ended one of those.
   claim every each in @nodes {
     if each.phase is :working {
-      are_current(@nodes, each.round, each.worker.known_incarnations)
+      are_current(@nodes, @endings, each.round, each.worker.known_incarnations)
     }
   }
 
@@ -92,14 +96,21 @@ spec fn is_real(pauses: Pauses, round: Round, id: Size, history: History) -> Boo
   pauses.get((round, id)) is some(paused) and paused.has_history(history)
 }
 
-spec fn are_current(nodes: [Node], round: Round, incarnations: [Size]) -> Bool {
+spec fn are_current(nodes: [Node], endings: Endings, round: Round, incarnations: [Size]) -> Bool {
   incarnations.size == nodes.size
-    and every id, each in nodes { has_restored(each, round, incarnations[id]) }
+    and every id, each in nodes { has_restored(each, endings, round, incarnations[id]) }
 }
 
-spec fn has_restored(each: Node, round: Round, incarnation: Int) -> Bool {
-  each.round > round
-    or each.round == round and each.phase is not :paused and each.worker.incarnation == incarnation
+spec fn has_restored(each: Node, endings: Endings, round: Round, incarnation: Size) -> Bool {
+  (each.round > round
+      or each.round == round
+        and each.phase is not :paused
+        and each.worker.incarnation == incarnation)
+    and if endings.get((each.worker.id, incarnation)) is some(ending) {
+      ending > round
+    } else {
+      true
+    }
 }
 
 pub fn World.new(worker_count: Size) -> World {
@@ -144,7 +155,7 @@ pub fn World.deliver_packet(edit self, at: Size) {
     if packet.round == after.round
         and packet.body is :reply(reply)
         and not identical(leading, before) {
-      notes_stay_true(@nodes, after.round, before, leading, packet.from, reply)
+      notes_stay_true(@nodes, @endings, after.round, before, leading, packet.from, reply)
       notes_stay_real(@pauses, @nodes.size, after.round, before, leading, packet.from, reply)
     }
   }
@@ -164,10 +175,12 @@ pub fn World.deliver_message(edit self, at: Size) -> Receipt? {
   // A message that its sender has taken back is ignored, unless the round in which that happened
   // has yet to reach the receiver.
   claim if result == :accepted {
-    sender.worker.stands_by(message) or sender.round > receiver.round
+    sender.worker.stands_by(message)
+      or (old @endings).get((message.from, message.incarnation)) is some(ending)
+        and receiver.round < ending <= sender.round
   }
 
-  // Otherwise a node that's at work accepts just the messages that stand and that it doesn't have.
+  // A node that's at work in the sender's round accepts just the messages that stand and are new.
   claim if receiver.phase is :working and sender.round == receiver.round {
     (result == :accepted)
       == (sender.worker.stands_by(message)
@@ -184,16 +197,18 @@ pub fn World.deliver_message(edit self, at: Size) -> Receipt? {
 // Notes what a node has become, and adds what it has sent to the network.
 fn World.record(edit self, id: Size, after: Node, effects: [Effect]) {
   proved require id < @nodes.size and is_step(@nodes[id], after) and after.vouches_for_all(effects)
-  proved require is_well_informed(@nodes, after)
+  proved require is_well_informed(@nodes, @endings, after)
   proved require is_orderly_step(@nodes, @pauses, id, after)
 
-  proof step_is_sound(@nodes, @packets, @messages, id, after, effects)
-  spec (nodes, pauses) = (@nodes, @pauses)
+  spec (nodes, pauses, endings) = (@nodes, @pauses, @endings)
+  incarnation = @nodes[id].worker.incarnation
+  if after.worker.incarnation > incarnation { @endings[(id, incarnation)] = after.round }
+  proof step_is_sound(nodes, endings, @endings, @packets, @messages, id, after, effects)
   if after.round > @nodes[id].round { @pauses[(after.round, id)] = after.worker }
   proof step_is_orderly(nodes, pauses, @pauses, @packets, id, after, effects)
   @nodes[id] = after
   for effect in effects {
-    invariant is_sound(@nodes, @packets, @messages)
+    invariant is_sound(@nodes, @endings, @packets, @messages)
 
     if effect is :transmit(packet) { @packets.push(packet) }
     if effect is :resend(message) { @messages.push(message) }

@@ -17,6 +17,10 @@ test "an abandoned message is ignored once the round has reached its receiver" {
   expect world.deliver_message(0) is none
   world.finish(0)
   expect world.deliver_message(0) == :outdated
+
+  // It stays ignored while its sender is ahead again, in another round.
+  world.crash(0)
+  expect world.deliver_message(0) == :outdated
 }
 
 test "one that's accepted before that is forgotten again" {

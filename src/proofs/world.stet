@@ -5,58 +5,70 @@
 // has gone on to a higher round. So it doesn't matter how late or how often a packet arrives.
 part of world
 
-spec fn is_true_request(nodes: [Node], round: Round, request: Request) -> Bool {
+spec fn is_true_request(nodes: [Node], endings: Endings, round: Round, request: Request) -> Bool {
   match request {
     :pause | :restore(_) => true
-    :resume(briefing) => are_current(nodes, round, briefing.incarnations)
+    :resume(briefing) => are_current(nodes, endings, round, briefing.incarnations)
   }
 }
 
-spec fn is_true_reply(nodes: [Node], round: Round, from: Int, reply: Reply) -> Bool {
+spec fn is_true_reply(
+  nodes: [Node],
+  endings: Endings,
+  round: Round,
+  from: Int,
+  reply: Reply,
+) -> Bool {
   0 <= from < nodes.size and match reply {
     :paused(_) | :resumed => true
-    :restored(standing) => has_restored(nodes[from], round, standing.incarnation)
+    :restored(standing) => has_restored(nodes[from], endings, round, standing.incarnation)
   }
 }
 
-spec fn is_true_packet(nodes: [Node], packet: Packet) -> Bool {
+spec fn is_true_packet(nodes: [Node], endings: Endings, packet: Packet) -> Bool {
   match packet.body {
-    :request(request) => is_true_request(nodes, packet.round, request)
-    :reply(reply) => is_true_reply(nodes, packet.round, packet.from, reply)
+    :request(request) => is_true_request(nodes, endings, packet.round, request)
+    :reply(reply) => is_true_reply(nodes, endings, packet.round, packet.from, reply)
   }
 }
 
-spec fn has_true_notes(nodes: [Node], round: Round, leading: Leader) -> Bool {
+spec fn has_true_notes(nodes: [Node], endings: Endings, round: Round, leading: Leader) -> Bool {
   leading.worker_count == nodes.size
     and every from, standing in leading.standings {
-      from < nodes.size and has_restored(nodes[from], round, standing.incarnation)
+      from < nodes.size and has_restored(nodes[from], endings, round, standing.incarnation)
     }
-    and every _, request in leading.unanswered { is_true_request(nodes, round, request) }
+    and every _, request in leading.unanswered { is_true_request(nodes, endings, round, request) }
 }
 
 // All that this node believes about the nodes is true.
-spec fn is_well_informed(nodes: [Node], each: Node) -> Bool {
-  (each.phase is not :working or are_current(nodes, each.round, each.worker.known_incarnations))
+spec fn is_well_informed(nodes: [Node], endings: Endings, each: Node) -> Bool {
+  (each.phase is not :working
+      or are_current(nodes, endings, each.round, each.worker.known_incarnations))
     and (if each.leader is some(leading) {
-      has_true_notes(nodes, each.round, leading)
+      has_true_notes(nodes, endings, each.round, leading)
     } else {
       true
     })
 }
 
-spec fn has_sent(each: Node, message: Message) -> Bool {
-  message.incarnation < each.worker.incarnation or each.worker.stands_by(message)
+spec fn has_sent(each: Node, endings: Endings, message: Message) -> Bool {
+  endings.has((message.from, message.incarnation)) or each.worker.stands_by(message)
 }
 
-spec fn is_sound(nodes: [Node], packets: [Packet], messages: [Message]) -> Bool {
+spec fn is_sound(nodes: [Node], endings: Endings, packets: [Packet], messages: [Message]) -> Bool {
   every id, each in nodes {
     each.worker.id == id
       and each.worker.present.sent.size == nodes.size
-      and is_well_informed(nodes, each)
+      and is_well_informed(nodes, endings, each)
   }
-    and every packet in packets { is_true_packet(nodes, packet) }
+    and every packet in packets { is_true_packet(nodes, endings, packet) }
     and every message in messages {
-      message.from < nodes.size and has_sent(nodes[message.from], message)
+      message.from < nodes.size and has_sent(nodes[message.from], endings, message)
+    }
+    and every key, ending in endings {
+      key.0 < nodes.size
+        and key.1 < nodes[key.0].worker.incarnation
+        and ending <= nodes[key.0].round
     }
 }
 
@@ -65,40 +77,53 @@ spec fn is_step(before: Node, after: Node) -> Bool {
   after.worker.id == before.worker.id
     and after.worker.present.sent.size == before.worker.present.sent.size
     and after.round >= before.round
-    and (before.phase is :paused or has_restored(after, before.round, before.worker.incarnation))
-    and every message: Message {
-      if has_sent(before, message) { has_sent(after, message) }
-    }
+    and after.worker.follows(before.worker)
+    and (before.phase is :paused
+      or after.round > before.round
+      or after.phase is not :paused and after.worker.incarnation == before.worker.incarnation)
 }
 
 proof fn step_is_sound(
   nodes: [Node],
+  endings: Endings,
+  later: Endings,
   packets: [Packet],
   messages: [Message],
   id: Size,
   after: Node,
   effects: [Effect],
 ) {
-  require is_sound(nodes, packets, messages)
+  require is_sound(nodes, endings, packets, messages)
   require id < nodes.size and is_step(nodes[id], after), after.vouches_for_all(effects)
-  require is_well_informed(nodes, after)
+  require is_well_informed(nodes, endings, after)
+  require every worker: Size {
+    every incarnation: Size {
+      spec has_ended = worker == id
+        and incarnation == nodes[id].worker.incarnation
+        and incarnation < after.worker.incarnation
+      later.get((worker, incarnation))
+        == if has_ended { after.round } else { endings.get((worker, incarnation)) }
+    }
+  }
 
   spec next = nodes.with_item_at(id, after)
-  claim is_sound(next, packets, messages)
+  claim is_sound(next, later, packets, messages)
   claim every effect in effects {
-    if effect is :transmit(packet) { is_true_packet(next, packet) }
+    if effect is :transmit(packet) { is_true_packet(next, later, packet) }
   }
 }
 
 proof fn notes_stay_true(
   nodes: [Node],
+  endings: Endings,
   round: Round,
   before: Leader,
   after: Leader,
   from: Size,
   reply: Reply,
 ) {
-  require has_true_notes(nodes, round, before), is_true_reply(nodes, round, from, reply)
+  require has_true_notes(nodes, endings, round, before),
+    is_true_reply(nodes, endings, round, from, reply)
   require after.has_heard(before, from, reply)
-  claim has_true_notes(nodes, round, after)
+  claim has_true_notes(nodes, endings, round, after)
 }
