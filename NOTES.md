@@ -27,6 +27,8 @@
   resends nothing.
 - The script decides when the workers' own messages arrive, and they're never lost. `--loss` is only
   for recovery's packets, which take 1 to 5 ticks, and are sometimes repeated later.
+- If crashes overlap, a save may be listed both as discarded and as undone, since one round can
+  discard it and a later one go back past it.
 - Receiving a message that has no copy left in the network isn't a mistake. Nothing arrives.
 - The network never changes where the workers end up. If crashes overlap, it can change who traces
   the dependencies and the steps that are shown on the way.

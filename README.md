@@ -53,27 +53,51 @@ out to cover every later set of crashes (src/fallbacks.stet). Each rollback star
 
 ## What's proved, and what's tested
 
-Proved, for any number of workers, about the plan that a leader makes from the histories it's given:
-- In the chosen states, nobody has received a message that its sender hasn't sent.
-- No compatible choice is later for any worker, and a plan is found whenever the saves include a
-  compatible set.
-- Each dependency that it gives as a reason is real.
-- Whatever the workers do next, and whichever of them crash, the next recovery needs none of the
-  saves that the plan leaves out.
+The proofs hold for any number of workers. They're about calls that return, so none says that a
+recovery finishes.
 
-Proved about one worker:
-- It never takes back a message without starting a new incarnation.
-- It accepts a message just if it doesn't have it yet, and the message is from the sender's latest
-  incarnation that it knows of. Any other message changes nothing.
-- The messages that it finds in flight to a receiver are just those that it has sent and that the
-  receiver's inbox lacks.
-- It keeps every save that it's told to keep.
+**Proved of all the nodes together** (src/world.stet), whatever the network loses, repeats or delays,
+and however work, crashes and rounds overlap:
+- A node that restores goes to its state on the latest compatible line through everyone's real
+  saves and unsaved work, as they were when each paused. It keeps just the saves that the plan keeps.
+- Among the nodes that have restored in a round, and so whenever all are at work, nobody remembers
+  a message that its sender hasn't sent. Here a message is known by its number.
+- A node is only at work once everyone has restored in its round, and it knows their incarnations.
+- A message from abandoned work is ignored, once the round that abandoned it has reached the
+  receiver. A node at work in the sender's round accepts a message just if it's new, and is from
+  the sender's present incarnation.
 
-Only tested: the rounds that gather the histories, carry out the plan and spread the incarnations and
-inboxes; that recovery finishes; that discarding stays safe over several recoveries; and reading
+This proof runs the real nodes, but on a network of its own. That the command's network and cluster
+pass packets and messages on unchanged is only tested.
+
+**Proved of a plan** (src/line.stet, src/fallbacks.stet, src/discards.stet):
+- Its states are compatible, no compatible choice is later for any worker, and a plan is found
+  whenever the saves include a compatible set.
+- Every state that it makes a worker give up has a reason. Each reason is a real dependency, and
+  rests only on the reasons before it.
+- It keeps just the saves that some single crash would lead back to, and the next recovery needs no
+  other, whatever the workers do and whichever of them crash.
+- Through any number of recoveries, a cluster that discards makes the same plans as one that never
+  does. This supposes that each plan is carried out, and that the workers then only add to their
+  histories or lose unsaved work. That real runs fit this is only tested, and so is discarding in
+  a round that a crash cuts short.
+
+**Proved of one node** (src/node.stet, src/leader.stet, src/worker.stet):
+- It reports its real history, save names, incarnation and inboxes, and answers each request of its
+  round that it hasn't gone past. A packet from an overtaken round changes nothing.
+- As leader, it gives each worker its own part of the plan, and gives the reasons along with those
+  orders. Each names the save that's ruled out, the highest-numbered message from the sender that
+  this save remembers, and a save in which the sender hadn't sent it.
+- On resuming, if any incarnation is new to it, it resends just the messages that it has sent and
+  that the receivers' reported inboxes lack, each with its own name, receiver and number, and the
+  present incarnation. Otherwise it resends nothing.
+- It never takes back a message without starting a new incarnation, and never counts one twice.
+
+**Only tested:** that recovery finishes; that every message which still stands can arrive in the end,
+through overlapping rounds; what the command says was undone, resent, kept or discarded; and reading
 scripts and wording the explanation. Clusters of one to five nodes are compared with a model that
 never discards a save and tries every combination, under lost, repeated and late packets and
-overlapping crashes (src/model.tests).
+overlapping crashes. That comparison also checks each reason's message and saves (src/model.tests).
 
-Checked at run time, in each round: every reported history has a save and only grows, and a plan
-exists.
+**Checked at run time,** in each round: every reported history has a save and only grows, a plan
+exists, each reason's sender is at a save, and no node is told to resume before it has restored.
