@@ -85,9 +85,9 @@ pass packets and messages on unchanged is only tested.
 **Proved of one node** (src/node.stet, src/leader.stet, src/worker.stet):
 - It reports its real history, save names, incarnation and inboxes, and answers each request of its
   round that it hasn't gone past. A packet from an overtaken round changes nothing.
-- As leader, it gives each worker its own part of the plan, and gives the reasons along with those
-  orders. Each names the save that's ruled out, the highest-numbered message from the sender that
-  this save remembers, and a save in which the sender hadn't sent it.
+- Each order that it sends as leader is that worker's part of the plan, and it gives all the plan's
+  reasons as it makes the orders. A reason names the save or unsaved work that's ruled out, the
+  highest-numbered message that this has from the sender, and a save where the sender hadn't sent it.
 - On resuming, if any incarnation is new to it, it resends just the messages that it has sent and
   that the receivers' reported inboxes lack, each with its own name, receiver and number, and the
   present incarnation. Otherwise it resends nothing.
