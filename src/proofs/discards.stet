@@ -30,6 +30,7 @@ proof fn enough_is_kept(last: Recovery, next: Recovery) {
   require last.is_valid(), last.plans_agree(), next.is_valid(), next.follows(last)
   claim next.has_kept_enough()
 
+  // The next line is settled, since it's the latest compatible one.
   settled_is_kept(last, next, next.ideal.line)
   prove every crashed, fallback in next.ideal.fallbacks { next.has_kept_line(fallback) } by {
     fallback_is_settled(last.all, last.ideal.line, next.all, next.ideal.line, crashed, fallback)
@@ -97,8 +98,10 @@ proof fn lines_agree(recovery: Recovery) {
 
   both_carry_over(recovery, recovery.real.line, recovery.ideal.line)
 
-  // Each is the latest of its kind, so neither is later than the other.
+  // The ideal line is the latest of all.
   prove is_no_later(raised(recovery, recovery.real.line), recovery.ideal.line)
+
+  // The real one is the latest of those that were kept, and the ideal one is among them.
   prove is_no_later(lowered(recovery, recovery.ideal.line), recovery.real.line)
 }
 

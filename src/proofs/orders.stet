@@ -183,6 +183,4 @@ proof fn has_one_survey(
 ) {
   require are_real(pauses, count, round, one), are_real(pauses, count, round, other)
   claim identical(one, other)
-
-  prove every id in 0..count { identical(one[id].states, other[id].states) }
 }
