@@ -1,4 +1,5 @@
 // Long scripts have to run in memory and time that are in proportion to them.
+import random
 import tasks
 import ./network { Network }
 import ./script
@@ -21,4 +22,37 @@ test "saves stay small while many messages are overdue" {
   lines.push("bob crashes")
   text = tell_within(tasks.Limits { memory: 32 << 20 }, lines)
   expect text.contains("ann resends m0 to bob, m10 to bob, m20 to bob,")
+}
+
+// Which of the waiting messages arrives next.
+type Arrival = oldest | newest | random
+
+// Sends, receives and saves, and then a crash. The fewer receives, the more messages are overdue.
+fn busy_script(line_count: Size, workers: Size, arrival: Arrival, receives: Int) -> List<Text> {
+  var rng = random.new(1), waiting = List<Text>()
+  var lines: List<Text> = ["workers {List.filled_by(workers, id => "w{id}").join(" ")}"]
+  for number in 0..line_count {
+    (id, to, choice) = (rng.below(workers), rng.below(workers), rng.below(100))
+    if choice < 25 {
+      lines.push("w{id} saves s{number}")
+    } else if choice < 25 + receives and not waiting.is_empty() {
+      lines.push(waiting.remove(match arrival {
+        :oldest => 0
+        :newest => waiting.size - 1
+        :random => rng.below(waiting.size)
+      }))
+    } else {
+      lines.push("w{id} sends m{number} to w{to}")
+      waiting.push("w{to} receives m{number}")
+    }
+  }
+
+  lines.push("w0 crashes")
+  lines
+}
+
+test "a few workers need at most 2 KB a line, however their messages arrive" {
+  set_time_limit(120s)
+  lines = busy_script(20_000, each(1, 2, 4), each(Arrival.all), each(5, 25, 45))
+  _ = tell_within(tasks.Limits { memory: 2048 * lines.size }, lines)
 }
