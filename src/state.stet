@@ -2,14 +2,18 @@
 //
 // A sender numbers its messages to each receiver 1, 2, 3 and so on. So one count says what it has
 // sent, although the messages may arrive in any order.
+import ./numbers { Numbers }
 
 // The messages that have been received from one sender.
 pub type Inbox {
   pub readonly highest: Size = 0,
   pub readonly highest_name: Text = "",  // This is only used to explain a rollback.
-  gaps: Set<Int> = Set(),                // These were overtaken, and haven't arrived yet.
+  // These were overtaken, and haven't arrived yet. Every save has them, so copies have to be cheap.
+  gaps: Numbers = :empty,
 }
-  claim every gap in @gaps { 1 <= gap < @highest }
+  claim every gap: Int {
+    if @gaps.has(gap) { 1 <= gap < @highest }
+  }
 
 pub fn Inbox.new() -> Inbox {
   claim result.highest == 0
@@ -30,11 +34,11 @@ pub fn Inbox.add(edit self, number: Size, name: Str) {
   claim @highest_name == if number > old @highest { name } else { old @highest_name }
 
   if number <= @highest {
-    _ = @gaps.swap_remove(number)
+    @gaps = @gaps.setting(number, false)
     return
   }
 
-  for overtaken in @highest + 1..number { @gaps.add(overtaken) }
+  for overtaken in @highest + 1..number { @gaps = @gaps.setting(overtaken, true) }
   @highest = number
   @highest_name = name
 }
@@ -46,7 +50,7 @@ pub fn Inbox.missing(self, sent: Size) -> List<Int> {
     result.has(number) == (1 <= number <= sent and not @has(number))
   }
 
-  var numbers = @gaps.keys().sorted()
+  var numbers = @gaps.list().sorted()
   for number in @highest + 1..sent + 1 { numbers.push(number) }
   numbers
 }
