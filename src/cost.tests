@@ -30,7 +30,7 @@ type Arrival = oldest | newest | random
 // Sends, receives and saves, and then a crash. The fewer receives, the more messages are overdue.
 fn busy_script(line_count: Size, workers: Size, arrival: Arrival, receives: Int) -> List<Text> {
   var rng = random.new(1), waiting = List<Text>()
-  var lines: List<Text> = ["workers {List.filled_by(workers, id => "w{id}").join(" ")}"]
+  var lines: List<Text> = [workers_line(workers)]
   for number in 0..line_count {
     (id, to, choice) = (rng.below(workers), rng.below(workers), rng.below(100))
     if choice < 25 {
@@ -55,4 +55,22 @@ test "a few workers need at most 2 KB a line, however their messages arrive" {
   set_time_limit(120s)
   lines = busy_script(20_000, each(1, 2, 4), each(Arrival.all), each(5, 25, 45))
   _ = tell_within(tasks.Limits { memory: 2048 * lines.size }, lines)
+}
+
+const crowd = 400
+
+fn workers_line(count: Size) -> Text { "workers {List.filled_by(count, id => "w{id}").join(" ")}" }
+
+// Each worker reports a count for every other, so this allows for time that grows with the square
+// of the crowd, but not with its cube. A test counts time in steps, so the machine doesn't matter.
+const crowd_limits = tasks.Limits { cpu: :total(200ms) }
+
+test "a large ring is traced quickly" {
+  var lines: List<Text> = [workers_line(crowd)]
+  for id in 0..crowd {
+    next = (id + 1) % crowd
+    lines += ["w{id} sends m{id} to w{next}", "w{next} receives m{id}"]
+  }
+
+  expect tell_within(crowd_limits, lines).count("in case w0 or w1 or ") == crowd
 }
