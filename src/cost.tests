@@ -74,3 +74,30 @@ test "a large ring is traced quickly" {
 
   expect tell_within(crowd_limits, lines).count("in case w0 or w1 or ") == crowd
 }
+
+// Who passes work to whom.
+type Shape = chain | star | tree | random
+
+// Work goes out from w0, and its results come back. Some of the workers save after each result.
+fn crowd_script(shape: Shape, saves_percent: Int) -> List<Text> {
+  var rng = random.new(1), lines: List<Text> = [workers_line(crowd)], results = List<Text>()
+  for id in 1..crowd {
+    boss = match shape {
+      :chain => id - 1
+      :star => 0
+      :tree => (id - 1) / 2
+      :random => rng.below(id)
+    }
+
+    lines.push("w{boss} sends job{id} to w{id}\nw{id} receives job{id}")
+    save = if rng.below(100) < saves_percent { "w{boss} saves s{id}" } else { "" }
+    results.push("w{id} sends result{id} to w{boss}\nw{boss} receives result{id}\n{save}")
+  }
+
+  lines + results.reversed()
+}
+
+test "many workers that each talk to a few are traced quickly, in any shape" {
+  set_time_limit(120s)
+  _ = tell_within(crowd_limits, crowd_script(each(Shape.all), each(0, 10, 100)))
+}
