@@ -125,9 +125,22 @@ spec fn latest_line(histories: [History]) -> [Size] {
 }
 
 // Everyone's history, as gathered while all the workers are paused.
-pub type Survey { pub readonly histories: List<History> }
+pub type Survey {
+  pub readonly histories: List<History>,
+  listeners: List<List<Size>>,  // For each worker, those that have received anything from it.
+}
   claim every history in @histories { 1 <= history.save_count <= history.states.size }
   claim only_grows(@histories)
+  claim @listeners.size == @histories.size
+  claim every sender, listeners in @listeners { are_listeners(@histories, sender, listeners) }
+
+// Nobody else has received anything from the sender, so its rollback can't affect them directly.
+spec fn are_listeners(histories: [History], sender: Int, listeners: [Size]) -> Bool {
+  every listener in listeners { listener < histories.size }
+    and every receiver, history in histories {
+      listeners.has(receiver) or heard(histories, receiver, history.states.size - 1, sender) == 0
+    }
+}
 
 // Returns none unless every worker has a save, and its counts only grow.
 pub fn Survey.of(take histories: List<History>) -> Survey? {
@@ -135,7 +148,20 @@ pub fn Survey.of(take histories: List<History>) -> Survey? {
 
   if not histories.all(history => is_well_formed(history, histories.size)) { return none }
   proof growth_adds_up(histories)
-  Survey { histories }
+  listeners = List.filled_by(histories.size, sender => listeners_of(histories, sender))
+  Survey { histories, listeners }
+}
+
+fn listeners_of(histories: [History], sender: Size) -> List<Size> {
+  claim are_listeners(histories, sender, result)
+
+  var listeners = List<Size>()
+  for receiver, history in histories {
+    latest = history.states[history.states.size - 1]
+    if latest.inboxes[sender].highest > 0 { listeners.push(receiver) }
+  }
+
+  listeners
 }
 
 fn is_well_formed(history: History, worker_count: Size) -> Bool {
@@ -196,6 +222,9 @@ fn Survey.settle(self, limit: [Size], suspects: [Size]) -> Trace? {
 
   var line = copy limit, queue = copy suspects, dependencies = List<Dependency>()
   var next: Size = 0
+
+  // For each sender, how many of its listeners have been cleared since it last stepped back.
+  var cleared = List.filled(limit.size, Size(0))
   while next < queue.size {
     invariant is_forced(@histories, limit, line)
     invariant is_no_later(line, limit) and is_explained(limit, line, dependencies)
@@ -203,44 +232,43 @@ fn Survey.settle(self, limit: [Size], suspects: [Size]) -> Trace? {
       queue[next..].has(worker) or has_no_orphans_from(@histories, line, worker)
     }
 
-    sender = queue[next]
-    if @find_orphan(line, sender) is some(receiver) {
-      if line[receiver] == 0 { return none }
-      dependencies.push(Dependency {
-        receiver,
-        ruled_out: line[receiver],
-        sender,
-        sender_at: line[sender],
-      })
-
-      line[receiver] -= 1
-      queue.push(receiver)
-    } else {
-      next += 1
+    invariant every worker, listeners in @listeners {
+      every at, listener in listeners {
+        at >= cleared[worker]
+          or heard(@histories, listener, line[listener], worker)
+            <= sent(@histories, worker, line[worker], listener)
+      }
     }
+
+    sender = queue[next]
+    receiver = @listeners[sender].get(cleared[sender]) else {
+      next += 1
+      continue
+    }
+
+    if not @has_orphan(line, receiver, sender) {
+      cleared[sender] += 1
+      continue
+    }
+
+    if line[receiver] == 0 { return none }
+    dependencies.push(Dependency {
+      receiver,
+      ruled_out: line[receiver],
+      sender,
+      sender_at: line[sender],
+    })
+
+    line[receiver] -= 1
+    queue.push(receiver)
+    cleared[receiver] = 0
   }
 
   Trace { line, dependencies }
 }
 
-// Finds a worker that has received a message which the sender hasn't sent.
-fn Survey.find_orphan(self, line: [Size], sender: Size) -> Size? {
-  proved require is_line(@histories, line)
-  claim if result is some(receiver) {
-    receiver < line.size
-      and sender < line.size
-      and heard(@histories, receiver, line[receiver], sender)
-        > sent(@histories, sender, line[sender], receiver)
-  } else {
-    has_no_orphans_from(@histories, line, sender)
-  }
-
-  counts = @histories[sender].states[line[sender]].sent
-  for receiver, at in line {
-    if @histories[receiver].states[at].inboxes[sender].highest > counts[receiver] {
-      return receiver
-    }
-  }
-
-  none
+// Whether the receiver has a message which the sender hasn't sent.
+fn Survey.has_orphan(self, line: [Size], receiver: Size, sender: Size) -> Bool {
+  @histories[receiver].states[line[receiver]].inboxes[sender].highest
+    > @histories[sender].states[line[sender]].sent[receiver]
 }
