@@ -2,7 +2,7 @@
 // and it acts by returning effects for its surroundings to carry out.
 import ./leader { Leader }
 import ./protocol { Briefing, Order, Packet, Reason, Reply, Report, Request, Round, Standing }
-import ./worker { Message, Receipt, Worker, names_not_at, saves_at }
+import ./worker { Message, Receipt, Save, Worker, names_not_at, saves_at }
 
 // How long a leader waits for a reply before it asks again.
 pub const retry_ticks = 12
@@ -110,12 +110,15 @@ pub fn Node.new(id: Size, worker_count: Size) -> Node {
 
 pub fn Node.send(edit self, name: Str, to: Size) -> Message {
   require @phase is :working
+  claim @worker.stands_by(result) and result.name == name and result.to == to
+  claim result.number == (old @worker).present.sent[to] + 1
 
   @worker.send(name, to)
 }
 
 pub fn Node.save(edit self, name: Str) {
   require @phase is :working
+  claim identical(@worker.saves, old @worker.saves + [Save { name, state: old @worker.present }])
 
   @worker.save(name)
 }
@@ -123,7 +126,20 @@ pub fn Node.save(edit self, name: Str) {
 // Returns none during a round, when the message has to wait in the network.
 pub fn Node.receive(edit self, message: Message) -> Receipt? {
   claim (result is none) == (old @phase is not :working)
-  claim if result is none { identical(self, old self) }
+  claim if result != :accepted { identical(self, old self) }
+
+  // It only accepts a message that it lacks, and then remembers that one as well as all it had.
+  claim if result == :accepted {
+    not (old @worker).present.inboxes[message.from].has(message.number)
+      and @worker.present.inboxes.size == (old @worker).present.inboxes.size
+      and every from, inbox in @worker.present.inboxes {
+        every number: Int {
+          inbox.has(number)
+            == ((old @worker).present.inboxes[from].has(number)
+              or from == message.from and number == message.number)
+        }
+      }
+  }
 
   if @phase is :working { @worker.receive(message) } else { none }
 }

@@ -17,6 +17,7 @@ pub type Inbox {
 
 pub fn Inbox.new() -> Inbox {
   claim result.highest == 0
+  claim every number: Int { not result.has(number) }
 
   Inbox {}
 }
