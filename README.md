@@ -27,7 +27,11 @@ The first example prints this about its crash:
 
 `--packets` shows recovery's own packets, `--loss` is the percentage of them that's lost (10 by
 default), and `--seed` picks which. With no file, the script is read from standard input. The exit
-code is 1 for a mistake in the script, 2 for a bad option or file, and 3 if output was lost.
+code is 1 for a mistake in the script, 2 for a bad option or file, and 3 if output was lost. A
+closed pipe ends it quietly, with 141.
+
+Each save has a count for every worker, so a cluster's memory grows with the square of its size. A
+thousand workers need about 400 MB.
 
 ## Scripts
 
@@ -91,13 +95,16 @@ pass packets and messages on unchanged is only tested.
 - On resuming, if any incarnation is new to it, it resends just the messages that it has sent and
   that the receivers' reported inboxes lack, each with its own name, receiver and number, and the
   present incarnation. Otherwise it resends nothing.
-- It never takes back a message without starting a new incarnation, and never counts one twice.
+- A save holds its state at that moment. It remembers each message that it accepts, and doesn't accept
+  one that it remembers. It never takes back a message without starting a new incarnation.
 
 **Only tested:** that recovery finishes; that every message which still stands can arrive in the end,
 through overlapping rounds; what the command says was undone, resent, kept or discarded; and reading
 scripts and wording the explanation. Clusters of one to five nodes are compared with a model that
 never discards a save and tries every combination, under lost, repeated and late packets and
 overlapping crashes. That comparison also checks each reason's message and saves (src/model.tests).
+Memory is tested on long scripts with many overdue messages, and time on clusters of 400 workers
+(src/cost.tests).
 
 **Checked at run time,** in each round: every reported history has a save and only grows, a plan
 exists, each reason's sender is at a save, and no node is told to resume before it has restored.
