@@ -227,6 +227,8 @@ fn Survey.settle(self, limit: [Size], suspects: [Size]) -> Trace? {
   var cleared = List.filled(limit.size, Size(0))
   while next < queue.size {
     invariant is_forced(@histories, limit, line)
+
+    // Each step so far has its reason.
     invariant is_no_later(line, limit) and is_explained(limit, line, dependencies)
     invariant every worker in 0..line.size {
       queue[next..].has(worker) or has_no_orphans_from(@histories, line, worker)
