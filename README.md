@@ -45,7 +45,8 @@ thousand workers need about 400 MB.
 | `ann tidies` | The nodes discard the saves that aren't needed, and say why they keep the rest. |
 | `ann crashes, bob crashes after 6` | bob crashes 6 ticks into the recovery. Any crashes and tidies can be combined so. |
 
-`#` begins a comment. Every script ends with a tidy.
+Lines end in LF or CRLF, and a lone CR counts as a space. `#` begins a comment. Every script
+ends with a tidy.
 
 ## How it works
 

@@ -25,6 +25,11 @@ test "comments, blank lines, CR LF and a byte-order mark are passed over" {
   }
 }
 
+test "a lone CR is a space, and doesn't end a line or a comment" {
+  expect parse("workers a\rb crashes").workers == ["a", "b", "crashes"]
+  expect actions("ann\rsaves\ra1 # why\rbob crashes") == [:save(0, "a1")]
+}
+
 test "a script has to declare its workers" {
   for script in ["", "workers", "a crashes"] { expect complaint(script) == "1: {missing_workers}" }
   expect complaint("workers a a") == "1: there are two workers called a"
