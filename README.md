@@ -30,6 +30,10 @@ default), and `--seed` picks which. With no file, the script is read from standa
 code is 1 for a mistake in the script, 2 for a bad option or file, and 3 if output was lost. A
 closed pipe ends it quietly, with 141.
 
+`--totals` ends the output with the sums, and then each worker's share. `saved` counts the `saves`
+lines that were carried out, even if they were later undone or discarded. `undone` counts the sends
+and receives that were rolled back.
+
 Each save has a count for every worker, so a cluster's memory grows with the square of its size. A
 thousand workers need about 400 MB.
 

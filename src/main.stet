@@ -1,4 +1,4 @@
-// rollback [SCRIPT] [--seed N] [--loss PERCENT] [--packets]
+// rollback [SCRIPT] [--seed N] [--loss PERCENT] [--packets] [--totals]
 import cli
 import io
 import system
@@ -12,6 +12,7 @@ data Options {
   seed: Int = 1,           // decides what the network does to recovery's packets
   loss: LossPercent = 10,  // how many of those packets are lost
   packets: Bool,           // show each packet
+  totals: Bool,            // end by counting the saves and the work that was undone
 }
 
 Options is cli.Cli {
@@ -26,7 +27,7 @@ fn main() -> u8 {
   options = cli.read<Options>("rollback") catch e { return cli.report(e) }
   input = io.reader_or_stdin(options.file?.path()).read_all() catch e { return report(2, "{e}") }
   plot = script.parse(input) catch e { return report(1, "line {e.line_number}: {e.problem}") }
-  text = story.tell(plot, Network.new(options.seed, options.loss), options.packets)
+  text = story.tell(plot, Network.new(options.seed, options.loss), options.packets, options.totals)
   io.with_stdout(add => add(text)) catch e { return report(3, "the output is incomplete: {e}") }
 
   0

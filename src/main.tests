@@ -4,6 +4,7 @@ import server/scenarios { CommandResult, run_command, start_command }
 
 const domino: [u8] = embed "../examples/domino.txt"
 const domino_output: [u8] = embed "../test/domino.out"
+const rally: [u8] = embed "../examples/rally.txt"
 const overlap: [u8] = embed "../examples/overlap.txt"
 
 fn with_tool(scene: fn()) {
@@ -65,4 +66,42 @@ test "a damaged script is refused, or else runs to its end" (position: u16, new_
     limits: tasks.Limits { cpu: :total(1s), memory: 1 << 28 },
     () => story.tell(plot, Network.new(1, 10), true).size,
   )
+}
+
+fn expect_output(args: Str, lines: [u8], output: Str) {
+  with_tool(() => {
+    expect run_command(args, input: lines.utf8_lossy()) == CommandResult { stdout: "{output}\n" }
+  })
+}
+
+test "--totals counts the saves, and the sends and receives that a domino effect undoes"
+    with scenarios {
+  expect_output("--totals", rally, """
+    2: bob sends m1 to ann
+    3: ann receives m1
+    4: ann saves a1
+    5: ann sends m2 to bob
+    6: bob receives m2
+    7: bob saves b1
+    8: bob sends m3 to ann
+    9: ann receives m3
+    10: ann saves a2
+    11: ann sends m4 to bob
+    12: bob receives m4
+    13: ann crashes
+        ann restarts on another machine, from a2.
+        ann traces the dependencies:
+          bob can't keep its unsaved work: it remembers m4, which ann sent after a2.
+          ann can't use a2: it remembers m3, which bob sent after b1.
+          bob can't use b1: it remembers m2, which ann sent after a1.
+          ann can't use a1: it remembers m1, which bob sent after start.
+        ann goes back to start, and undoes: received m1, saved a1, sent m2, received m3, saved a2, sent m4.
+        bob goes back to start, and undoes: sent m1, received m2, saved b1, sent m3, received m4.
+    At the end, ann tidies
+        ann keeps start, in case ann crashes.
+        bob keeps start, in case bob crashes.
+    In all: saved 3, forced 0, skipped 0, undone 8.
+        ann: saved 2, forced 0, skipped 0, undone 4.
+        bob: saved 1, forced 0, skipped 0, undone 4.
+    """)
 }

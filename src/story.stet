@@ -4,11 +4,20 @@ import ./network { Network }
 import ./protocol { Reason }
 import ./script { Action, Script }
 
-type Story { names: List<Text>, shows_packets: Bool, text: Text = "" }
+type Story { names: List<Text>, shows_packets: Bool, tallies: List<Tally>, text: Text = "" }
 
-pub fn tell(plot: Script, take network: Network, shows_packets: Bool) -> Text {
+// What one worker has done. A later rollback or discard takes nothing off these.
+data Tally { saved: Int = 0, forced: Int = 0, skipped: Int = 0, undone: Int = 0 }
+
+pub fn tell(
+  plot: Script,
+  take network: Network,
+  shows_packets: Bool,
+  shows_totals: Bool = false,
+) -> Text {
   var nodes = Cluster.new(plot.workers.size, network)
-  var story = Story { names: plot.workers, shows_packets }
+  tallies = List.filled(plot.workers.size, Tally {})
+  var story = Story { names: plot.workers, shows_packets, tallies }
   for statement in plot.statements {
     story.text.add("{statement.line_number}: {statement.text}\n")
     story.perform(edit nodes, statement.action)
@@ -16,6 +25,7 @@ pub fn tell(plot: Script, take network: Network, shows_packets: Bool) -> Text {
 
   story.text.add("At the end, {plot.workers[0]} tidies\n")
   story.perform(edit nodes, :incident([Trigger { worker: 0, cause: :tidy, tick: 0 }]))
+  if shows_totals { story.report_totals() }
   story.text
 }
 
@@ -25,7 +35,7 @@ fn Story.perform(edit self, edit nodes: Cluster, action: Action) {
   match action {
     :send(from, message, to) => nodes.send(from, message, to)
     :receive(to, message) => @deliver(edit nodes, @names[to], message)
-    :save(owner, name) => nodes.save(owner, name)
+    :save(owner, name) => @save(edit nodes, owner, name)
     :incident(triggers) => {
       incident = nodes.run_incident(triggers)
       for event in incident.events { @explain_event(event) }
@@ -33,6 +43,11 @@ fn Story.perform(edit self, edit nodes: Cluster, action: Action) {
       @explain_saves(incident, triggers.any(trigger => trigger.cause is :tidy))
     }
   }
+}
+
+fn Story.save(edit self, edit nodes: Cluster, owner: Size, name: Str) {
+  nodes.save(owner, name)
+  @tallies[owner].saved += 1
 }
 
 fn Story.deliver(edit self, edit nodes: Cluster, receiver: Str, message: Str) {
@@ -76,7 +91,11 @@ fn Story.reason_text(self, reason: Reason) -> Text {
 }
 
 fn Story.explain_rollbacks(edit self, incident: Incident) {
-  for id, fate in incident.fates { @say("{@names[id]} {fate_text(fate)}.") }
+  for id, fate in incident.fates {
+    @say("{@names[id]} {fate_text(fate)}.")
+    @tallies[id].undone += fate.undone.count(step => step is :sent(_) | :received(_))
+  }
+
   for id, fate in incident.fates {
     if fate.resent.is_empty() { continue }
     resent = fate.resent.map(message => "{message.name} to {@names[message.to]}")
@@ -110,4 +129,20 @@ fn Story.explain_saves(edit self, incident: Incident, lists_kept: Bool) {
       @say("{@names[id]} keeps {save.name}, in case {culprits.join(" or ")} crashes.")
     }
   }
+}
+
+fn Story.report_totals(edit self) {
+  sums = Tally {
+    saved: @tallies.sum(tally => tally.saved),
+    forced: @tallies.sum(tally => tally.forced),
+    skipped: @tallies.sum(tally => tally.skipped),
+    undone: @tallies.sum(tally => tally.undone),
+  }
+
+  @text.add("In all: {tally_text(sums)}.\n")
+  for id in 0..@names.size { @say("{@names[id]}: {tally_text(@tallies[id])}.") }
+}
+
+fn tally_text(tally: Tally) -> Text {
+  "saved {tally.saved}, forced {tally.forced}, skipped {tally.skipped}, undone {tally.undone}"
 }
