@@ -2,13 +2,17 @@
 import ./network { Network }
 import ./node { Effect, KeptSave, Node }
 import ./protocol { Packet, Reason, Round }
-import ./worker { Message, Receipt }
+import ./worker { Message, Policy, Receipt }
 
 // Something that starts a round, at a number of ticks into an incident.
 pub data Trigger { worker: Size, cause: Cause, tick: u32 }
 pub type Cause = crash | tidy
 
 pub type Step = sent(Text) | received(Text) | saved(Text)
+
+// What became of each copy of a message, and any save that the receiver had to make first.
+pub data Delivery { receipts: List<Receipt> = [], forced: ForcedSave? = none }
+pub data ForcedSave { name: Text, level: Size, level_before: Size }
 
 pub data Event { tick: Int, worker: Size, what: Happening }
 
@@ -38,9 +42,9 @@ pub type Cluster {
   abandoned: Set<Text> = Set(),
 }
 
-pub fn Cluster.new(worker_count: Size, take network: Network) -> Cluster {
+pub fn Cluster.new(worker_count: Size, take network: Network, policy: Policy = :free) -> Cluster {
   Cluster {
-    nodes: List.filled_by(worker_count, id => Node.new(id, worker_count)),
+    nodes: List.filled_by(worker_count, id => Node.new(id, worker_count, policy)),
     network,
     diaries: List.filled_by(worker_count, _ => [Step.saved(worker.first_save)]),
   }
@@ -56,16 +60,23 @@ pub fn Cluster.save(edit self, owner: Size, name: Str) {
   @diaries[owner].push(:saved(name))
 }
 
-// Delivers each waiting copy of a message, oldest first, and returns what became of them.
-pub fn Cluster.deliver(edit self, name: Str) -> List<Receipt> {
-  var receipts = List<Receipt>()
+// Delivers each waiting copy of a message, oldest first.
+pub fn Cluster.deliver(edit self, name: Str, line_number: Int) -> Delivery {
+  var delivery = Delivery {}
   for message in @waiting.swap_remove(name) else [] {
-    receipt = @nodes[message.to].receive(message) else panic("an incident ends with all at work")
+    edit receiver = @nodes[message.to]
+    (save_count, level_before) = (receiver.worker.saves.size, receiver.worker.level)
+    receipt = receiver.receive(message, line_number) else panic("an incident ends with all at work")
+    if receiver.worker.saves.get(save_count) is some(save) {
+      delivery.forced = ForcedSave { name: save.name, level: save.level, level_before }
+      @diaries[message.to].push(:saved(save.name))
+    }
+
     if receipt is :accepted { @diaries[message.to].push(:received(name)) }
-    receipts.push(receipt)
+    delivery.receipts.push(receipt)
   }
 
-  receipts
+  delivery
 }
 
 pub fn Cluster.is_abandoned(self, name: Str) -> Bool { @abandoned.has(name) }

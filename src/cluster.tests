@@ -7,7 +7,7 @@ fn rally(seed: Int) -> Cluster {
     (from, to) = (turn % 2, 1 - turn % 2)
     cluster.send(from, "m{turn}", to)
     cluster.save(from, "s{turn}")
-    _ = cluster.deliver("m{turn}")
+    _ = cluster.deliver("m{turn}", 1)
   }
 
   cluster
@@ -23,13 +23,13 @@ test "a crash with everything saved undoes nothing" (seed: Int) {
 test "a second crash may come at any time in a recovery" (seed: Int, tick: u8) {
   var cluster = rally(seed)
   cluster.send(1, "late", 2)
-  _ = cluster.deliver("late")
+  _ = cluster.deliver("late", 1)
   fates = cluster.run_incident([crash_at(0, 0), crash_at(1, tick)]).fates
   expect fates.map(fate => fate.restored) == ["s2", "s3", "start"]
   expect fates.map(fate => fate.undone) == [[:received("m3")], [:sent("late")], [:received("late")]]
   expect fates[1].resent.map(message => message.name) == ["m3"]
   expect cluster.is_abandoned("late")
-  expect cluster.deliver("m3").count(receipt => receipt is :accepted) == 1
+  expect cluster.deliver("m3", 1).receipts.count(receipt => receipt is :accepted) == 1
 }
 
 test "the quiet time before a late crash is skipped" {

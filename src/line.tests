@@ -115,8 +115,8 @@ fn random_run(count: WorkerCount, seed: Int) -> List<Recovery> {
         all[id].save(name)
         kept[id].save(name)
       } else {
-        expect all[to].receive(all[id].send(name, to)) == :accepted
-        expect kept[to].receive(kept[id].send(name, to)) == :accepted
+        expect all[to].receive(all[id].send(name, to), 1) == :accepted
+        expect kept[to].receive(kept[id].send(name, to), 1) == :accepted
       }
     }
 

@@ -1,11 +1,11 @@
 // Compares the cluster with a slow model that's written from the spec's words. The model sees
 // everything, never discards a save, and tries every combination of saves.
 import random
-import ./cluster { Cluster, Fate, Step, Trigger }
+import ./cluster { Cluster, Fate, ForcedSave, Step, Trigger }
 import ./network { Network }
 import ./node { Effect, Node }
 import ./protocol { Packet, Reason }
-import ./worker { Message }
+import ./worker { Message, Policy }
 
 type WorkerCount = Int where 1 <= it <= 5
 type Id = Int where 0 <= it <= 4  // In a smaller cluster, this wraps around.
@@ -17,10 +17,56 @@ data Upset { worker: Id, is_crash: Bool, tick: u8 }
 
 // All that each worker has done and not undone.
 type Pasts = List<List<Step>>
-type Model { pasts: Pasts }
 
-fn Model.new(worker_count: Size) -> Model {
-  Model { pasts: List.filled_by(worker_count, _ => [Step.saved("start")]) }
+type Model {
+  policy: Policy,
+  pasts: Pasts,
+  stamps: Map<Text, Int> = Map(),  // The level of each message and save, whose names all differ.
+}
+
+fn Model.new(worker_count: Size, policy: Policy) -> Model {
+  var model = Model { policy, pasts: List.filled_by(worker_count, _ => [Step.saved("start")]) }
+  model.stamps["start"] = 0
+  model
+}
+
+// A worker has the highest level that's in its past, so going back needs no rule of its own.
+fn Model.level(self, id: Int) -> Int {
+  levels = @pasts[id].map(step => match step {
+    :sent(name) | :received(name) | :saved(name) => @stamps[name]
+  })
+
+  levels.max() else panic("every past has a start")
+}
+
+fn Model.send(edit self, id: Int, name: Str) {
+  @stamps[name] = @level(id)
+  @pasts[id].push(:sent(name))
+}
+
+fn Model.save(edit self, id: Int, name: Str) {
+  @stamps[name] = @level(id) + 1
+  @pasts[id].push(:saved(name))
+}
+
+fn Model.accept(edit self, id: Int, message: Str, line_number: Int) -> ForcedSave? {
+  (level, level_before) = (@stamps[message], @level(id))
+  has_sent = @pasts[id].last_where(step => step is not :received(_)) is some(:sent(_))
+  var forced: ForcedSave? = none
+  if @policy is not :free and level > level_before and has_sent {
+    name = "forced#{line_number}"
+    @stamps[name] = level
+    @pasts[id].push(:saved(name))
+    forced = ForcedSave { name, level, level_before }
+  }
+
+  @pasts[id].push(:received(message))
+  forced
+}
+
+fn newest_save(past: [Step]) -> Text {
+  some(:saved(name)) = past.last_where(step => step is :saved(_)) else panic("there's no start")
+  name
 }
 
 fn is_compatible(pasts: [List<Step>]) -> Bool {
@@ -100,6 +146,18 @@ fn Model.is_in_flight(self, name: Str) -> Bool {
   @pasts.any(past => past.has(:sent(name))) and not @pasts.any(past => past.has(:received(name)))
 }
 
+// Whoever crashes alone would go back to its newest save, and each older save has its use too.
+fn Model.check_no_save_is_useless(self) {
+  if @policy is :free { return }
+  choices = @compatible_choices()
+  for id, past in @pasts {
+    expect newest_save(latest(choices, [id])[id]) == newest_save(past)
+    for at, step in past {
+      if step is :saved(_) { expect choices.any(choice => choice[id].size == at + 1) }
+    }
+  }
+}
+
 data Sent { name: Text, from: Size, to: Size }
 
 // The receiver did have the message, the sender did send it after that save, and both were undone.
@@ -144,6 +202,10 @@ fn check_incident(edit real: Cluster, edit model: Model, upsets: [Upset], sent: 
   cluster.Incident { events, fates } = real.run_incident(triggers)
   crashed: List<Int> = triggers.filter(each => each.cause is :crash).map(each => Int(each.worker))
   before = model.pasts
+  if model.policy is not :free and not crashed.is_empty() {
+    expect crashed.any(id => fates[id].restored == newest_save(before[id]))
+  }
+
   model.pasts = model.recovered(crashed)
   (needed, culprits) = (model.needed_saves(), model.culprits())
   var reasons = List<Reason>()
@@ -175,6 +237,7 @@ fn check_incident(edit real: Cluster, edit model: Model, upsets: [Upset], sent: 
 // The nodes' own memories, and not just the observer's notes, have to match.
 fn check_memories(real: Cluster, model: Model, sent: [Sent]) {
   for from in 0..model.pasts.size {
+    if model.policy is not :free { expect real.nodes[from].worker.level == model.level(from) }
     for to in 0..model.pasts.size {
       standing = sent.filter(
         each => each.from == from and each.to == to and model.pasts[from].has(:sent(each.name))
@@ -189,33 +252,44 @@ fn check_memories(real: Cluster, model: Model, sent: [Sent]) {
   }
 }
 
-fn check_against_model(count: WorkerCount, actions: [Action], seed: Int, loss: Loss) {
-  var real = Cluster.new(count, Network.new(seed, loss)), model = Model(count), sent = List<Sent>()
+fn check_against_model(
+  policy: Policy,
+  count: WorkerCount,
+  actions: [Action],
+  seed: Int,
+  loss: Loss,
+) {
+  var real = Cluster.new(count, Network.new(seed, loss), policy)
+  var model = Model(count, policy), sent = List<Sent>()
   for at, action in actions {
     match action {
       :send(sender, receiver) => {
         (from, to) = (sender % count, receiver % count)
         real.send(from, "m{at}", to)
-        model.pasts[from].push(:sent("m{at}"))
+        model.send(from, "m{at}")
         sent.push(Sent { name: "m{at}", from, to })
       }
       :save(owner) => {
         real.save(owner % count, "s{at}")
-        model.pasts[owner % count].push(:saved("s{at}"))
+        model.save(owner % count, "s{at}")
       }
       :deliver(which) => {
         if sent.is_empty() { continue }
         Sent { name, from, to } = sent[sent.size - 1 - Int(which) % sent.size]
-        accepted = real.deliver(name).count(receipt => receipt is :accepted)
+        delivery = real.deliver(name, at)
+        accepted = delivery.receipts.count(receipt => receipt is :accepted)
         expect accepted == if model.is_in_flight(name) { 1 } else { 0 }
         expect real.is_abandoned(name) == not model.pasts[from].has(:sent(name))
-        if model.is_in_flight(name) { model.pasts[to].push(:received(name)) }
+        forced = if model.is_in_flight(name) { model.accept(to, name, at) } else { none }
+        expect delivery.forced == forced
       }
       :incident(first, others) => check_incident(edit real, edit model, others + [first], sent)
     }
 
     check_memories(real, model, sent)
   }
+
+  model.check_no_save_is_useless()
 }
 
 test "the cluster agrees with the model" (
@@ -225,14 +299,14 @@ test "the cluster agrees with the model" (
   loss: Loss,
 ) {
   set_time_limit(120s)
-  check_against_model(count, actions, seed, loss)
+  check_against_model(each(Policy.all), count, actions, seed, loss)
 }
 
 fn random_upset(edit rng: random.Rng, count: WorkerCount) -> Upset {
   Upset { worker: rng.below(count), is_crash: rng.chance(0.6), tick: u8(rng.below(60)) }
 }
 
-fn check_long_script(count: WorkerCount, seed: Int) {
+fn check_long_script(policy: Policy, count: WorkerCount, seed: Int) {
   var rng = random.new(seed), actions = List<Action>()
   for _ in 0..70 {
     actions.push(match rng.below(100) {
@@ -246,14 +320,14 @@ fn check_long_script(count: WorkerCount, seed: Int) {
     })
   }
 
-  check_against_model(count, actions, seed, 20)
+  check_against_model(policy, count, actions, seed, 20)
 }
 
 // Generated lists crash too often for long chains of dependencies to form.
 test "the cluster agrees with the model on long scripts with few crashes" {
   set_time_limit(120s)
-  count = each(1..=5)
-  for seed in 0..200 { check_long_script(count, seed) }
+  (policy, count) = (each(Policy.all), each(1..=5))
+  for seed in 0..200 { check_long_script(policy, count, seed) }
 }
 
 // A harsher world than the command's. Nodes work whenever they aren't paused, even in the middle of
@@ -265,6 +339,7 @@ type Scramble {
   messages: List<Message> = [],
   delivered: Set<Int> = Set(),  // These copies have reached a node that was at work.
   finished_rounds: Size = 0,
+  arrivals: Int = 0,  // This stands for a line's number, in the name of a forced save.
 }
 
 // Has a node act, and checks that it doesn't go back further than the model would.
@@ -295,11 +370,15 @@ fn Scramble.deliver_packet(edit self, at: Int) {
 
 fn Scramble.deliver_message(edit self, at: Int) {
   message = @messages[at]
-  receipt = @nodes[message.to].receive(message) else return
+  @arrivals += 1
+  receipt = @nodes[message.to].receive(message, @arrivals) else return
   @delivered.add(at)
   if receipt != :accepted { return }
   expect not @model.pasts[message.to].has(:received(message.name))
-  @model.pasts[message.to].push(:received(message.name))
+  _ = @model.accept(message.to, message.name, @arrivals)
+  if @model.policy is not :free {
+    expect @nodes[message.to].worker.saves.last()?.name == newest_save(@model.pasts[message.to])
+  }
 }
 
 // This is usually one of the last few, so that rounds get somewhere.
@@ -317,11 +396,11 @@ fn Scramble.take_turn(edit self, edit rng: random.Rng, name: Str) {
     2 => @act(id, false, (edit each) => each.start_round())
     3..=18 if is_working => {
       @messages.push(@nodes[id].send(name, rng.below(@nodes.size)))
-      @model.pasts[id].push(:sent(name))
+      @model.send(id, name)
     }
     19..=26 if is_working => {
       @nodes[id].save(name)
-      @model.pasts[id].push(:saved(name))
+      @model.save(id, name)
     }
     27..=59 if @messages.size > 0 => @deliver_message(@recent(edit rng, @messages.size))
     60..=79 => for _ in 0..6 { @act(id, false, (edit each) => each.tick()) }
@@ -330,11 +409,11 @@ fn Scramble.take_turn(edit self, edit rng: random.Rng, name: Str) {
 }
 
 // Returns how many rounds finished in the thick of it.
-fn check_scramble(count: WorkerCount, seed: Int) -> Size {
+fn check_scramble(policy: Policy, count: WorkerCount, seed: Int) -> Size {
   var rng = random.new(seed)
   var world = Scramble {
-    nodes: List.filled_by(count, id => Node.new(id, count)),
-    model: Model(count),
+    nodes: List.filled_by(count, id => Node.new(id, count, policy)),
+    model: Model(count, policy),
   }
 
   for turn in 0..800 * max(count - 2, 1) {
@@ -368,14 +447,15 @@ fn check_scramble(count: WorkerCount, seed: Int) -> Size {
   for at in 0..world.messages.size { world.deliver_message(at) }
   expect is_compatible(world.model.pasts)
   expect not world.messages.any(message => world.model.is_in_flight(message.name))
+  world.model.check_no_save_is_useless()
   finished_rounds
 }
 
 test "the rules hold while work, crashes and recoveries all overlap" {
   set_time_limit(120s)
-  count = each(1..=5)
+  (policy, count) = (each(Policy.all), each(1..=5))
   var finished_rounds = 0
-  for seed in 0..150 { finished_rounds += check_scramble(count, seed) }
+  for seed in 0..150 { finished_rounds += check_scramble(policy, count, seed) }
 
   // If crashes overtook nearly every round, this would test very little.
   expect finished_rounds >= 150

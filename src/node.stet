@@ -2,7 +2,7 @@
 // and it acts by returning effects for its surroundings to carry out.
 import ./leader { Leader }
 import ./protocol { Briefing, Order, Packet, Reason, Reply, Report, Request, Round, Standing }
-import ./worker { Message, Receipt, Save, Worker, names_not_at, saves_at }
+import ./worker { Message, Policy, Receipt, Save, Worker, names_not_at, saves_at }
 
 // How long a leader waits for a reply before it asks again.
 pub const retry_ticks = 12
@@ -104,29 +104,34 @@ pub spec fn has_resumed(
     }
 }
 
-pub fn Node.new(id: Size, worker_count: Size) -> Node {
-  Node { worker: Worker.new(id, worker_count) }
+pub fn Node.new(id: Size, worker_count: Size, policy: Policy = :free) -> Node {
+  Node { worker: Worker.new(id, worker_count, policy) }
 }
 
 pub fn Node.send(edit self, name: Str, to: Size) -> Message {
   require @phase is :working
   claim @worker.stands_by(result) and result.name == name and result.to == to
-  claim result.number == (old @worker).present.sent[to] + 1
+  claim result.number == (old @worker).present.sent[to] + 1 and result.level == old @worker.level
 
   @worker.send(name, to)
 }
 
 pub fn Node.save(edit self, name: Str) {
   require @phase is :working
-  claim identical(@worker.saves, old @worker.saves + [Save { name, state: old @worker.present }])
+  claim @worker.level == old @worker.level + 1
+  claim identical(
+    @worker.saves,
+    old @worker.saves + [Save { name, state: old @worker.present, level: @worker.level }],
+  )
 
   @worker.save(name)
 }
 
 // Returns none during a round, when the message has to wait in the network.
-pub fn Node.receive(edit self, message: Message) -> Receipt? {
+pub fn Node.receive(edit self, message: Message, line_number: Int) -> Receipt? {
   claim (result is none) == (old @phase is not :working)
   claim if result != :accepted { identical(self, old self) }
+  claim if result == :accepted { @worker.has_caught_up(old @worker, message, line_number) }
 
   // It only accepts a message that it lacks, and then remembers that one as well as all it had.
   claim if result == :accepted {
@@ -141,7 +146,7 @@ pub fn Node.receive(edit self, message: Message) -> Receipt? {
       }
   }
 
-  if @phase is :working { @worker.receive(message) } else { none }
+  if @phase is :working { @worker.receive(message, line_number) } else { none }
 }
 
 // Starts again on another machine, with only what's on storage.

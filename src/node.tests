@@ -17,7 +17,7 @@ fn new_nodes(count: Size) -> List<Node> { List.filled_by(count, id => Node.new(i
 
 test "a restart rolls back the receiver of a lost message, and says why" {
   var nodes = new_nodes(2)
-  _ = nodes[1].receive(nodes[0].send("m1", 1))
+  _ = nodes[1].receive(nodes[0].send("m1", 1), 1)
   effects = finish(edit nodes, nodes[0].restart())
   expect effects.has(:traced([
     Reason { receiver: 1, ruled_out: none, message: "m1", sender: 0, sender_save: "start" },
@@ -29,9 +29,9 @@ test "a message waits while its receiver is paused" {
   var nodes = new_nodes(2)
   message = nodes[0].send("m1", 1)
   requests = nodes[1].start_round()
-  expect nodes[1].receive(message) is none
+  expect nodes[1].receive(message, 1) is none
   _ = finish(edit nodes, requests)
-  expect nodes[1].receive(message) == :accepted
+  expect nodes[1].receive(message, 1) == :accepted
 }
 
 test "a leader asks again if its requests are lost" {

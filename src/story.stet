@@ -1,10 +1,17 @@
 // Runs a script on a cluster, and explains what happens.
-import ./cluster { Cluster, Event, Fate, Incident, Step, Trigger }
+import ./cluster { Cluster, Delivery, Event, Fate, Incident, Step, Trigger }
 import ./network { Network }
 import ./protocol { Reason }
 import ./script { Action, Script }
+import ./worker { Policy }
 
-type Story { names: List<Text>, shows_packets: Bool, tallies: List<Tally>, text: Text = "" }
+type Story {
+  names: List<Text>,
+  shows_packets: Bool,
+  tallies: List<Tally>,
+  line_number: Int = 0,
+  text: Text = "",
+}
 
 // What one worker has done. A later rollback or discard takes nothing off these.
 data Tally { saved: Int = 0, forced: Int = 0, skipped: Int = 0, undone: Int = 0 }
@@ -14,12 +21,14 @@ pub fn tell(
   take network: Network,
   shows_packets: Bool,
   shows_totals: Bool = false,
+  policy: Policy = :free,
 ) -> Text {
-  var nodes = Cluster.new(plot.workers.size, network)
+  var nodes = Cluster.new(plot.workers.size, network, policy)
   tallies = List.filled(plot.workers.size, Tally {})
   var story = Story { names: plot.workers, shows_packets, tallies }
   for statement in plot.statements {
     story.text.add("{statement.line_number}: {statement.text}\n")
+    story.line_number = statement.line_number
     story.perform(edit nodes, statement.action)
   }
 
@@ -34,7 +43,7 @@ fn Story.say(edit self, line: Str) { @text.add("    {line}\n") }
 fn Story.perform(edit self, edit nodes: Cluster, action: Action) {
   match action {
     :send(from, message, to) => nodes.send(from, message, to)
-    :receive(to, message) => @deliver(edit nodes, @names[to], message)
+    :receive(to, message) => @deliver(edit nodes, to, message)
     :save(owner, name) => @save(edit nodes, owner, name)
     :incident(triggers) => {
       incident = nodes.run_incident(triggers)
@@ -50,9 +59,16 @@ fn Story.save(edit self, edit nodes: Cluster, owner: Size, name: Str) {
   @tallies[owner].saved += 1
 }
 
-fn Story.deliver(edit self, edit nodes: Cluster, receiver: Str, message: Str) {
-  receipts = nodes.deliver(message)
+fn Story.deliver(edit self, edit nodes: Cluster, to: Size, message: Str) {
+  Delivery { receipts, forced } = nodes.deliver(message, @line_number)
+  if forced is some(save) {
+    why = "{message} has level {save.level}, and {@names[to]} had {save.level_before}"
+    @say("{@names[to]} first saves {save.name}: {why}.")
+    @tallies[to].forced += 1
+  }
+
   if receipts == [:accepted] { return }
+  receiver = @names[to]
   is_abandoned = nodes.is_abandoned(message)
   if receipts.is_empty() {
     why = if is_abandoned { "its sender abandoned it" } else { "{receiver} has it already" }

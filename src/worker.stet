@@ -1,6 +1,10 @@
-// One worker's own data: its messages, its saves, and going back to one of them.
+// One worker's own data: its messages, when it saves, and going back to one of its saves.
 import ./line { History }
 import ./state { Inbox, State }
+
+pub type Policy =
+  | free    // save only when told to
+  | forced  // also save wherever a rollback could otherwise spread
 
 pub data Message {
   name: Text,
@@ -8,6 +12,7 @@ pub data Message {
   to: Size,
   number: Size,  // A sender uses a number again after a rollback, but in a new incarnation.
   incarnation: Size,
+  level: Size,  // This is the sender's level when it first sent the message.
 }
 
 pub type Receipt =
@@ -15,18 +20,24 @@ pub type Receipt =
   | duplicate
   | outdated  // The sender has rolled back since. If the message still stands, it was resent.
 
-pub data Save { name: Text, state: State }
+pub data Save { name: Text, state: State, level: Size }
+data LogEntry { name: Text, level: Size }
 
 pub const first_save = "start"
 
+// A script can't use such a name, since `#` begins a comment.
+pub fn forced_name(line_number: Int) -> Text { "forced#{line_number}" }
+
 pub type Worker {
   pub readonly id: Size,
+  pub readonly policy: Policy,
   // These are on storage, and survive a crash.
   pub readonly saves: List<Save>,
   pub readonly incarnation: Size,  // This counts the worker's rollbacks.
-  log: List<List<Text>>,  // The messages sent to each worker. Only those before a save survive.
+  log: List<List<LogEntry>>,  // What was sent to each worker. Only what's before a save survives.
   // These are in memory.
   pub readonly present: State,
+  pub readonly level: Size,                     // Under `free`, nothing depends on this.
   pub readonly known_incarnations: List<Size>,  // This is empty from a crash until it resumes.
 }
   // The saves are in order, and the present comes after them all.
@@ -35,15 +46,16 @@ pub type Worker {
 
   // The log has the name of each message that the worker remembers sending, and of no other.
   claim @log.size == @present.sent.size
-  claim every to, names in @log { names.size == @present.sent[to] }
+  claim every to, entries in @log { entries.size == @present.sent[to] }
 
   // A worker never takes back a message without starting a new incarnation, and never returns to
   // an old one. So a message from abandoned work always carries an old incarnation. The messages
-  // that survive a rollback keep their names and numbers.
+  // that survive a rollback keep their names, numbers and levels.
   claim every method { @follows(old self) }
 
 pub spec fn Worker.follows(self, before: Worker) -> Bool {
   @id == before.id
+    and @policy == before.policy
     and (@incarnation > before.incarnation and extends(@log, before.log)
       or @incarnation == before.incarnation and extends(before.log, @log))
 }
@@ -73,7 +85,7 @@ pub spec fn Worker.state_at(self, position: Int) -> State {
   @saves.get(position)?.state else @present
 }
 
-spec fn extends(before: [List<Text>], after: [List<Text>]) -> Bool {
+spec fn extends(before: [List<LogEntry>], after: [List<LogEntry>]) -> Bool {
   before.size == after.size and every to in 0..before.size { before[to].is_prefix_of(after[to]) }
 }
 
@@ -84,7 +96,8 @@ pub spec fn Worker.stands_by(self, message: Message) -> Bool {
     and message.incarnation == @incarnation
     and message.to < @present.sent.size
     and 1 <= message.number <= @present.sent[message.to]
-    and @log.get(message.to)?.get(message.number - 1) == message.name
+    and @log.get(message.to)?.get(message.number - 1)
+      == LogEntry { name: message.name, level: message.level }
 }
 
 // The worker stands by the message, and its receiver's inbox lacks it.
@@ -96,14 +109,18 @@ spec fn Worker.has_in_flight(self, inboxes: [Inbox], messages: [Message]) -> Boo
   every message: Message { messages.has(message) == @is_in_flight(inboxes, message) }
 }
 
-pub fn Worker.new(id: Size, worker_count: Size) -> Worker {
+pub fn Worker.new(id: Size, worker_count: Size, policy: Policy = :free) -> Worker {
+  claim result.policy == policy and result.level == 0 and result.saves.all(save => save.level == 0)
+
   present = State.new(worker_count)
   Worker {
     id,
-    saves: [Save { name: first_save, state: present }],
+    policy,
+    saves: [Save { name: first_save, state: present, level: 0 }],
     incarnation: 0,
-    log: List.filled(worker_count, List<Text>()),
+    log: List.filled(worker_count, List<LogEntry>()),
     present,
+    level: 0,
     known_incarnations: List.filled(worker_count, 0),
   }
 }
@@ -111,23 +128,39 @@ pub fn Worker.new(id: Size, worker_count: Size) -> Worker {
 pub fn Worker.send(edit self, name: Str, to: Size) -> Message {
   claim result.incarnation == @incarnation and result.number == @present.sent[to]
   claim @stands_by(result) and result.name == name and result.to == to
+  claim result.level == @level
 
   // It counts this one message, and changes nothing else.
   claim @present.sent == (old @present.sent).with_item_at(to, (old @present.sent)[to] + 1)
   claim identical(@present.inboxes, old @present.inboxes)
   claim identical(self, Worker { ..old self, log: @log, present: @present })
 
-  @log[to].push(name)
+  @log[to].push(LogEntry { name, level: @level })
   @present.sent[to] += 1
   @present.steps += 1
   @message(to, @present.sent[to])
 }
 
 fn Worker.message(self, to: Size, number: Int) -> Message {
-  Message { name: @log[to][number - 1], from: @id, to, number, incarnation: @incarnation }
+  LogEntry { name, level } = @log[to][number - 1]
+  Message { name, from: @id, to, number, incarnation: @incarnation, level }
 }
 
-pub fn Worker.receive(edit self, message: Message) -> Receipt {
+// Accepting the message left the worker with the level and the saves that its policy calls for.
+pub spec fn Worker.has_caught_up(self, before: Worker, message: Message, line_number: Int) -> Bool {
+  is_behind = before.policy is not :free and message.level > before.level
+  has_sent = before.saves.last() is some(newest)
+    and any to, count in before.present.sent { newest.state.sent.get(to) != count }
+  forced = Save { name: forced_name(line_number), state: before.present, level: message.level }
+  @level == (if is_behind { message.level } else { before.level })
+    and identical(
+      @saves,
+      if is_behind and has_sent { before.saves + [forced] } else { before.saves },
+    )
+}
+
+// The line's number is only for naming a forced save.
+pub fn Worker.receive(edit self, message: Message, line_number: Int) -> Receipt {
   require message.from < @present.inboxes.size
 
   // A message is accepted just if it's new, and from the sender's latest known incarnation.
@@ -154,21 +187,35 @@ pub fn Worker.receive(edit self, message: Message) -> Receipt {
     }
   }
 
-  claim identical(self, Worker { ..old self, present: @present })
+  claim if result == :accepted { @has_caught_up(old self, message, line_number) }
+  claim identical(self, Worker { ..old self, present: @present, level: @level, saves: @saves })
 
   if @known_incarnations.get(message.from) != message.incarnation { return :outdated }
   if @present.inboxes[message.from].has(message.number) { return :duplicate }
+  if @policy is not :free and message.level > @level {
+    @level = message.level
+    if @has_unsaved_sends() { @add_save(forced_name(line_number)) }
+  }
+
   @present.inboxes[message.from].add(message.number, message.name)
   @present.steps += 1
   :accepted
 }
 
 pub fn Worker.save(edit self, name: Str) {
-  claim identical(@saves, old @saves + [Save { name, state: @present }])
-  claim identical(self, Worker { ..old self, saves: @saves })
+  claim @level == old @level + 1
+  claim identical(@saves, old @saves + [Save { name, state: @present, level: @level }])
+  claim identical(self, Worker { ..old self, saves: @saves, level: @level })
 
-  @saves.push(Save { name, state: @present })
+  @level += 1
+  @add_save(name)
 }
+
+fn Worker.add_save(edit self, name: Str) {
+  @saves.push(Save { name, state: @present, level: @level })
+}
+
+fn Worker.has_unsaved_sends(self) -> Bool { @present.sent != @saves[@saves.size - 1].state.sent }
 
 fn Worker.has_unsaved_work(self) -> Bool { @present.steps > @saves[@saves.size - 1].state.steps }
 
@@ -184,6 +231,7 @@ pub fn Worker.history(self) -> History {
 pub fn Worker.restart(edit self) {
   claim @incarnation > old @incarnation
   claim identical(@saves, old @saves) and identical(@present, @saves[@saves.size - 1].state)
+  claim @level == @saves[@saves.size - 1].level
   claim @known_incarnations.is_empty()
 
   @known_incarnations.clear()
@@ -195,6 +243,9 @@ pub fn Worker.go_to(edit self, position: Size) {
   claim identical(@present, (old self).state_at(position))
   claim identical(@saves, (old @saves).first_items(position + 1))
 
+  // A worker that goes back to a save has that save's level again.
+  claim identical(self, old self) or @saves.get(position)?.level == @level
+
   // A worker that's told to stay where it is loses nothing, and its messages stay good.
   claim if identical(@present, old @present) and position >= (old @saves).size - 1 {
     identical(self, old self)
@@ -205,11 +256,12 @@ pub fn Worker.go_to(edit self, position: Size) {
 }
 
 fn Worker.restore(edit self, position: Size) {
-  claim identical(@present, (old @saves)[position].state)
+  claim identical(@present, (old @saves)[position].state) and @level == (old @saves)[position].level
   claim identical(@saves, (old @saves)[..position + 1])
   claim @incarnation > old @incarnation
 
   @present = @saves[position].state
+  @level = @saves[position].level
   @saves.truncate(position + 1)
   for to, count in @present.sent { @log[to].truncate(count) }
   @incarnation += 1

@@ -7,8 +7,8 @@ fn resume_both(edit ann: Worker, edit bob: Worker) -> List<Message> {
 test "a message is only counted once" {
   var ann = Worker.new(0, 2), bob = Worker.new(1, 2)
   message = ann.send("m1", 1)
-  expect bob.receive(message) == :accepted
-  expect bob.receive(message) == :duplicate
+  expect bob.receive(message, 1) == :accepted
+  expect bob.receive(message, 1) == :duplicate
   expect bob.present.steps == 1
 }
 
@@ -19,16 +19,16 @@ test "an abandoned message isn't taken for the new one that has its number" {
   expect resume_both(edit ann, edit bob).is_empty()
   replacement = ann.send("m2", 1)
   expect replacement.number == abandoned.number
-  expect bob.receive(abandoned) == :outdated
-  expect bob.receive(replacement) == :accepted
+  expect bob.receive(abandoned, 1) == :outdated
+  expect bob.receive(replacement, 1) == :accepted
 }
 
 test "what a receiver forgets is resent, and what it saved isn't" {
   var ann = Worker.new(0, 2), bob = Worker.new(1, 2)
   messages = ["m1", "m2", "m3"].map(name => ann.send(name, 1))
-  _ = bob.receive(messages[1])
+  _ = bob.receive(messages[1], 1)
   bob.save("b1")
-  _ = bob.receive(messages[0])
+  _ = bob.receive(messages[0], 1)
   bob.restart()
   expect resume_both(edit ann, edit bob).map(message => message.name) == ["m1", "m3"]
 }

@@ -7,7 +7,7 @@ import ./leader { Leader }
 import ./line { History, Plan, is_plan }
 import ./node { Effect, Node, has_carried_out }
 import ./protocol { Order, Packet, Reply, Request, Round, is_part_of }
-import ./worker { Message, Receipt, Worker }
+import ./worker { Message, Policy, Receipt, Worker }
 
 part proofs/world, proofs/orders
 
@@ -113,8 +113,8 @@ spec fn has_restored(each: Node, endings: Endings, round: Round, incarnation: Si
     }
 }
 
-pub fn World.new(worker_count: Size) -> World {
-  World { nodes: List.filled_by(worker_count, id => Node.new(id, worker_count)) }
+pub fn World.new(worker_count: Size, policy: Policy = :free) -> World {
+  World { nodes: List.filled_by(worker_count, id => Node.new(id, worker_count, policy)) }
 }
 
 pub fn World.send(edit self, id: Size, name: Str, to: Size) {
@@ -167,7 +167,7 @@ pub fn World.deliver_packet(edit self, at: Size) {
   @record(packet.to, after, effects)
 }
 
-pub fn World.deliver_message(edit self, at: Size) -> Receipt? {
+pub fn World.deliver_message(edit self, at: Size, line_number: Int = 0) -> Receipt? {
   spec message = (old @messages)[at]
   spec sender = (old @nodes)[message.from]
   spec receiver = (old @nodes)[message.to]
@@ -189,7 +189,7 @@ pub fn World.deliver_message(edit self, at: Size) -> Receipt? {
 
   arrival = @messages[at]
   var after = copy @nodes[arrival.to]
-  receipt = after.receive(arrival)
+  receipt = after.receive(arrival, line_number)
   @record(arrival.to, after, [])
   receipt
 }
