@@ -55,9 +55,11 @@ pub fn Cluster.send(edit self, from: Size, name: Str, to: Size) {
   @diaries[from].push(:sent(name))
 }
 
-pub fn Cluster.save(edit self, owner: Size, name: Str) {
-  @nodes[owner].save(name)
-  @diaries[owner].push(:saved(name))
+// If this save is skipped, returns the name of the forced save that stands in for it.
+pub fn Cluster.save(edit self, owner: Size, name: Str) -> Text? {
+  stand_in = @nodes[owner].save(name)
+  if stand_in is none { @diaries[owner].push(:saved(name)) }
+  stand_in
 }
 
 // Delivers each waiting copy of a message, oldest first.

@@ -6,7 +6,7 @@ fn rally(seed: Int) -> Cluster {
   for turn in 0..4 {
     (from, to) = (turn % 2, 1 - turn % 2)
     cluster.send(from, "m{turn}", to)
-    cluster.save(from, "s{turn}")
+    _ = cluster.save(from, "s{turn}")
     _ = cluster.deliver("m{turn}", 1)
   }
 

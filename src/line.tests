@@ -1,6 +1,6 @@
 import random
 import ./state { Inbox }
-import ./worker { Worker }
+import ./worker { Policy, Worker }
 
 // The state of one of two workers, by what it has sent to the other and heard from it.
 fn pair_state(worker: Size, sent_count: Size, heard_count: Size) -> State {
@@ -101,22 +101,22 @@ fn recover_both(edit kept: List<Worker>, edit all: List<Worker>) -> Recovery {
 
 type WorkerCount = Int where 1 <= it <= 4
 
-fn random_run(count: WorkerCount, seed: Int) -> List<Recovery> {
+fn random_run(policy: Policy, count: WorkerCount, seed: Int) -> List<Recovery> {
   // The proof in discards.stet starts from is_run, and would say nothing if real runs didn't fit
   // it.
   tested claim is_run(result)
 
   var rng = random.new(seed), recoveries = List<Recovery>()
-  var all = List.filled_by(count, id => Worker.new(id, count)), kept = copy all
+  var all = List.filled_by(count, id => Worker.new(id, count, policy)), kept = copy all
   for round in 0..5 {
     for turn in 0..8 {
       (id, to, name) = (rng.below(count), rng.below(count), "{round}.{turn}")
       if rng.chance(0.4) {
-        all[id].save(name)
-        kept[id].save(name)
+        expect all[id].save(name) == kept[id].save(name)
       } else {
-        expect all[to].receive(all[id].send(name, to), 1) == :accepted
-        expect kept[to].receive(kept[id].send(name, to), 1) == :accepted
+        line_number = 8 * round + turn
+        expect all[to].receive(all[id].send(name, to), line_number) == :accepted
+        expect kept[to].receive(kept[id].send(name, to), line_number) == :accepted
       }
     }
 
@@ -133,10 +133,10 @@ fn random_run(count: WorkerCount, seed: Int) -> List<Recovery> {
 }
 
 test "real workers' recoveries are what the proof about discarding supposes" {
-  count = each(1..=4)
+  (policy, count) = (each(Policy.all), each(1..=4))
   var discarded = 0
   for seed in 0..20 {
-    last = random_run(count, seed)[4]
+    last = random_run(policy, count, seed)[4]
     discarded += last.all.sum(each => each.save_count) - last.kept.sum(each => each.save_count)
   }
 

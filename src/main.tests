@@ -45,6 +45,11 @@ test "each kind of failure has its message and exit code" with scenarios {
       exit_code: 2,
       stderr: "rollback: --loss: must be from 0 to 99 (see --help)\n",
     }
+
+    expect run_command("--policy eager", input: "workers ann\n") == CommandResult {
+      exit_code: 2,
+      stderr: "rollback: --policy has to be one of free, forced, lean (see --help)\n",
+    }
   })
 }
 
@@ -247,5 +252,169 @@ test "a resent copy keeps its level, and so does a forced save" with scenarios {
         ann: saved 3, forced 0, skipped 0, undone 0.
         bob: saved 0, forced 1, skipped 0, undone 2.
         cy: saved 0, forced 1, skipped 0, undone 0.
+    """)
+}
+
+test "two forced saves stand in for one line, even after a tidy and another's crash"
+    with scenarios {
+  lines = """
+    workers ann bob cy
+    ann saves a1
+    ann sends m1 to bob
+    ann saves a2
+    ann sends m2 to bob
+    bob sends m3 to cy
+    bob receives m1
+    bob sends m4 to cy
+    bob receives m2
+    bob tidies
+    cy crashes
+    bob saves b1
+    bob saves b2
+    bob sends m5 to ann
+    ann receives m5
+    """
+
+  expect_output("--policy lean --totals", lines, """
+    2: ann saves a1
+    3: ann sends m1 to bob
+    4: ann saves a2
+    5: ann sends m2 to bob
+    6: bob sends m3 to cy
+    7: bob receives m1
+        bob first saves forced#7: m1 has level 1, and bob had 0.
+    8: bob sends m4 to cy
+    9: bob receives m2
+        bob first saves forced#9: m2 has level 2, and bob had 1.
+    10: bob tidies
+        ann discards start, a1, which no recovery can need.
+        ann keeps a2, in case ann crashes.
+        bob discards start, forced#7, which no recovery can need.
+        bob keeps forced#9, in case ann or bob crashes.
+        cy keeps start, in case cy crashes.
+    11: cy crashes
+        cy restarts on another machine, from start.
+        ann keeps all its work.
+        bob keeps all its work.
+        cy goes back to start, and loses nothing.
+        bob resends m3 to cy, m4 to cy.
+    12: bob saves b1
+        bob skips b1: forced#9 stands in for it.
+    13: bob saves b2
+    14: bob sends m5 to ann
+    15: ann receives m5
+        ann first saves forced#15: m5 has level 3, and ann had 2.
+    At the end, ann tidies
+        ann discards a2, which no recovery can need.
+        ann keeps forced#15, in case ann or bob crashes.
+        bob discards forced#9, which no recovery can need.
+        bob keeps b2, in case bob crashes.
+        cy keeps start, in case cy crashes.
+    In all: saved 3, forced 3, skipped 1, undone 0.
+        ann: saved 2, forced 1, skipped 0, undone 0.
+        bob: saved 1, forced 2, skipped 1, undone 0.
+        cy: saved 0, forced 0, skipped 0, undone 0.
+    """)
+}
+
+test "going back to a save cancels a skip, and so does a crash" with scenarios {
+  lines = """
+    workers ann bob
+    ann saves a1
+    ann sends m1 to bob
+    bob sends m2 to ann
+    bob receives m1
+    ann crashes
+    bob saves b1
+    bob sends m3 to ann
+    ann sends m4 to bob
+    ann receives m3
+    ann crashes, ann crashes after 2
+    ann saves a2
+    """
+
+  expect_output("--policy lean --totals", lines, """
+    2: ann saves a1
+    3: ann sends m1 to bob
+    4: bob sends m2 to ann
+    5: bob receives m1
+        bob first saves forced#5: m1 has level 1, and bob had 0.
+    6: ann crashes
+        ann restarts on another machine, from a1.
+        ann traces the dependencies:
+          bob can't keep its unsaved work: it remembers m1, which ann sent after a1.
+        ann goes back to a1, and undoes: sent m1.
+        bob goes back to forced#5, and undoes: received m1.
+        bob resends m2 to ann.
+        ann discards start, which no recovery can need.
+        bob discards start, which no recovery can need.
+    7: bob saves b1
+    8: bob sends m3 to ann
+    9: ann sends m4 to bob
+    10: ann receives m3
+        ann first saves forced#10: m3 has level 2, and ann had 1.
+    11: ann crashes, ann crashes after 2
+        ann restarts on another machine, from forced#10.
+        ann restarts on another machine, from forced#10.
+        ann goes back to forced#10, and undoes: received m3.
+        bob keeps all its work.
+        ann resends m4 to bob.
+        bob resends m2 to ann, m3 to ann.
+        ann discards a1, which no recovery can need.
+        bob discards forced#5, which no recovery can need.
+    12: ann saves a2
+    At the end, ann tidies
+        ann discards forced#10, which no recovery can need.
+        ann keeps a2, in case ann crashes.
+        bob keeps b1, in case bob crashes.
+    In all: saved 3, forced 2, skipped 0, undone 3.
+        ann: saved 2, forced 1, skipped 0, undone 2.
+        bob: saved 1, forced 1, skipped 0, undone 1.
+    """)
+}
+
+test "a worker that goes back loses a level that it took without saving" with scenarios {
+  lines = """
+    workers ann bob
+    ann saves a1
+    ann sends m1 to bob
+    ann saves a2
+    bob receives m1
+    bob crashes
+    bob sends m2 to ann
+    bob receives m1
+    bob saves b1
+    bob crashes
+    """
+
+  expect_output("--policy lean --totals", lines, """
+    2: ann saves a1
+    3: ann sends m1 to bob
+    4: ann saves a2
+    5: bob receives m1
+    6: bob crashes
+        bob restarts on another machine, from start.
+        ann keeps all its work.
+        bob goes back to start, and undoes: received m1.
+        ann resends m1 to bob.
+        ann discards start, a1, which no recovery can need.
+    7: bob sends m2 to ann
+    8: bob receives m1
+        bob first saves forced#8: m1 has level 1, and bob had 0.
+    9: bob saves b1
+        bob skips b1: forced#8 stands in for it.
+    10: bob crashes
+        bob restarts on another machine, from forced#8.
+        ann keeps all its work.
+        bob goes back to forced#8, and undoes: received m1.
+        ann resends m1 to bob.
+        bob resends m2 to ann.
+        bob discards start, which no recovery can need.
+    At the end, ann tidies
+        ann keeps a2, in case ann crashes.
+        bob keeps forced#8, in case bob crashes.
+    In all: saved 2, forced 1, skipped 1, undone 2.
+        ann: saved 2, forced 0, skipped 0, undone 0.
+        bob: saved 0, forced 1, skipped 1, undone 2.
     """)
 }

@@ -21,7 +21,8 @@ type Pasts = List<List<Step>>
 type Model {
   policy: Policy,
   pasts: Pasts,
-  stamps: Map<Text, Int> = Map(),  // The level of each message and save, whose names all differ.
+  stamps: Map<Text, Int> = Map(),     // The level of each message and save, whose names all differ.
+  stand_ins: Map<Int, Text> = Map(),  // The key is a worker that's due to skip a save.
 }
 
 fn Model.new(worker_count: Size, policy: Policy) -> Model {
@@ -44,9 +45,11 @@ fn Model.send(edit self, id: Int, name: Str) {
   @pasts[id].push(:sent(name))
 }
 
-fn Model.save(edit self, id: Int, name: Str) {
+fn Model.save(edit self, id: Int, name: Str) -> Text? {
+  if @stand_ins.swap_remove(id) is some(stand_in) { return stand_in }
   @stamps[name] = @level(id) + 1
   @pasts[id].push(:saved(name))
+  none
 }
 
 fn Model.accept(edit self, id: Int, message: Str, line_number: Int) -> ForcedSave? {
@@ -58,6 +61,7 @@ fn Model.accept(edit self, id: Int, message: Str, line_number: Int) -> ForcedSav
     @stamps[name] = level
     @pasts[id].push(:saved(name))
     forced = ForcedSave { name, level, level_before }
+    if @policy is :lean { @stand_ins[id] = name }
   }
 
   @pasts[id].push(:received(message))
@@ -207,6 +211,7 @@ fn check_incident(edit real: Cluster, edit model: Model, upsets: [Upset], sent: 
   }
 
   model.pasts = model.recovered(crashed)
+  model.stand_ins.retain((id, _) => not crashed.has(id) and model.pasts[id] == before[id])
   (needed, culprits) = (model.needed_saves(), model.culprits())
   var reasons = List<Reason>()
   for event in events {
@@ -270,8 +275,8 @@ fn check_against_model(
         sent.push(Sent { name: "m{at}", from, to })
       }
       :save(owner) => {
-        real.save(owner % count, "s{at}")
-        model.save(owner % count, "s{at}")
+        id = owner % count
+        expect real.save(id, "s{at}") == model.save(id, "s{at}")
       }
       :deliver(which) => {
         if sent.is_empty() { continue }
@@ -357,6 +362,7 @@ fn Scramble.act(edit self, id: Size, is_crash: Bool, action: fn(edit Node) -> Li
     else panic("no such save")
   expect at + 1 >= required[id].size
   @model.pasts[id].truncate(at + 1)
+  _ = @model.stand_ins.swap_remove(id)
 }
 
 fn Scramble.deliver_packet(edit self, at: Int) {
@@ -398,10 +404,7 @@ fn Scramble.take_turn(edit self, edit rng: random.Rng, name: Str) {
       @messages.push(@nodes[id].send(name, rng.below(@nodes.size)))
       @model.send(id, name)
     }
-    19..=26 if is_working => {
-      @nodes[id].save(name)
-      @model.save(id, name)
-    }
+    19..=26 if is_working => { expect @nodes[id].save(name) == @model.save(id, name) }
     27..=59 if @messages.size > 0 => @deliver_message(@recent(edit rng, @messages.size))
     60..=79 => for _ in 0..6 { @act(id, false, (edit each) => each.tick()) }
     else => if @packets.size > 0 { @deliver_packet(@recent(edit rng, @packets.size)) }

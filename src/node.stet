@@ -2,7 +2,7 @@
 // and it acts by returning effects for its surroundings to carry out.
 import ./leader { Leader }
 import ./protocol { Briefing, Order, Packet, Reason, Reply, Report, Request, Round, Standing }
-import ./worker { Message, Policy, Receipt, Save, Worker, names_not_at, saves_at }
+import ./worker { Message, Policy, Receipt, Worker, names_not_at, saves_at }
 
 // How long a leader waits for a reply before it asks again.
 pub const retry_ticks = 12
@@ -116,13 +116,10 @@ pub fn Node.send(edit self, name: Str, to: Size) -> Message {
   @worker.send(name, to)
 }
 
-pub fn Node.save(edit self, name: Str) {
+// If this save is skipped, returns the name of the forced save that stands in for it.
+pub fn Node.save(edit self, name: Str) -> Text? {
   require @phase is :working
-  claim @worker.level == old @worker.level + 1
-  claim identical(
-    @worker.saves,
-    old @worker.saves + [Save { name, state: old @worker.present, level: @worker.level }],
-  )
+  claim result == old @worker.stand_in and @worker.has_saved_or_skipped(old @worker, name)
 
   @worker.save(name)
 }

@@ -55,8 +55,12 @@ fn Story.perform(edit self, edit nodes: Cluster, action: Action) {
 }
 
 fn Story.save(edit self, edit nodes: Cluster, owner: Size, name: Str) {
-  nodes.save(owner, name)
-  @tallies[owner].saved += 1
+  if nodes.save(owner, name) is some(stand_in) {
+    @say("{@names[owner]} skips {name}: {stand_in} stands in for it.")
+    @tallies[owner].skipped += 1
+  } else {
+    @tallies[owner].saved += 1
+  }
 }
 
 fn Story.deliver(edit self, edit nodes: Cluster, to: Size, message: Str) {

@@ -3,8 +3,9 @@ import ./line { History }
 import ./state { Inbox, State }
 
 pub type Policy =
-  | free    // save only when told to
-  | forced  // also save wherever a rollback could otherwise spread
+  | free    // A worker only saves when it's told to.
+  | forced  // It also saves wherever a rollback could otherwise spread.
+  | lean    // The same, but after a forced save it skips the next one that it's told to make.
 
 pub data Message {
   name: Text,
@@ -37,7 +38,8 @@ pub type Worker {
   log: List<List<LogEntry>>,  // What was sent to each worker. Only what's before a save survives.
   // These are in memory.
   pub readonly present: State,
-  pub readonly level: Size,                     // Under `free`, nothing depends on this.
+  pub readonly level: Size,  // Under `free`, nothing depends on this.
+  pub readonly stand_in: Text? = none,  // This forced save stands in for the next `saves` line.
   pub readonly known_incarnations: List<Size>,  // This is empty from a crash until it resumes.
 }
   // The saves are in order, and the present comes after them all.
@@ -146,13 +148,19 @@ fn Worker.message(self, to: Size, number: Int) -> Message {
   Message { name, from: @id, to, number, incarnation: @incarnation, level }
 }
 
-// Accepting the message left the worker with the level and the saves that its policy calls for.
+// Accepting the message left the worker with the level, saves and skip that its policy calls for.
 pub spec fn Worker.has_caught_up(self, before: Worker, message: Message, line_number: Int) -> Bool {
   is_behind = before.policy is not :free and message.level > before.level
   has_sent = before.saves.last() is some(newest)
     and any to, count in before.present.sent { newest.state.sent.get(to) != count }
   forced = Save { name: forced_name(line_number), state: before.present, level: message.level }
   @level == (if is_behind { message.level } else { before.level })
+    and @stand_in
+      == (if is_behind and has_sent and before.policy is :lean {
+        forced.name
+      } else {
+        before.stand_in
+      })
     and identical(
       @saves,
       if is_behind and has_sent { before.saves + [forced] } else { before.saves },
@@ -188,13 +196,23 @@ pub fn Worker.receive(edit self, message: Message, line_number: Int) -> Receipt 
   }
 
   claim if result == :accepted { @has_caught_up(old self, message, line_number) }
-  claim identical(self, Worker { ..old self, present: @present, level: @level, saves: @saves })
+  claim identical(self, Worker {
+    ..old self,
+    present: @present,
+    level: @level,
+    saves: @saves,
+    stand_in: @stand_in,
+  })
 
   if @known_incarnations.get(message.from) != message.incarnation { return :outdated }
   if @present.inboxes[message.from].has(message.number) { return :duplicate }
   if @policy is not :free and message.level > @level {
     @level = message.level
-    if @has_unsaved_sends() { @add_save(forced_name(line_number)) }
+    if @has_unsaved_sends() {
+      name = forced_name(line_number)
+      @add_save(name)
+      if @policy is :lean { @stand_in = name }
+    }
   }
 
   @present.inboxes[message.from].add(message.number, message.name)
@@ -202,13 +220,26 @@ pub fn Worker.receive(edit self, message: Message, line_number: Int) -> Receipt 
   :accepted
 }
 
-pub fn Worker.save(edit self, name: Str) {
-  claim @level == old @level + 1
-  claim identical(@saves, old @saves + [Save { name, state: @present, level: @level }])
-  claim identical(self, Worker { ..old self, saves: @saves, level: @level })
+// The worker has used up a skip that was due, or else it has gone up a level and saved.
+pub spec fn Worker.has_saved_or_skipped(self, before: Worker, name: Str) -> Bool {
+  @stand_in is none
+    and if before.stand_in is none {
+      @level == before.level + 1
+        and identical(@saves, before.saves + [Save { name, state: before.present, level: @level }])
+    } else {
+      @level == before.level and identical(@saves, before.saves)
+    }
+}
 
+// If this save is skipped, returns the name of the forced save that stands in for it.
+pub fn Worker.save(edit self, name: Str) -> Text? {
+  claim result == old @stand_in and @has_saved_or_skipped(old self, name)
+  claim identical(self, Worker { ..old self, saves: @saves, level: @level, stand_in: none })
+
+  if @stand_in is not none { return @stand_in.take() }
   @level += 1
   @add_save(name)
+  none
 }
 
 fn Worker.add_save(edit self, name: Str) {
@@ -231,7 +262,7 @@ pub fn Worker.history(self) -> History {
 pub fn Worker.restart(edit self) {
   claim @incarnation > old @incarnation
   claim identical(@saves, old @saves) and identical(@present, @saves[@saves.size - 1].state)
-  claim @level == @saves[@saves.size - 1].level
+  claim @level == @saves[@saves.size - 1].level and @stand_in is none
   claim @known_incarnations.is_empty()
 
   @known_incarnations.clear()
@@ -243,8 +274,8 @@ pub fn Worker.go_to(edit self, position: Size) {
   claim identical(@present, (old self).state_at(position))
   claim identical(@saves, (old @saves).first_items(position + 1))
 
-  // A worker that goes back to a save has that save's level again.
-  claim identical(self, old self) or @saves.get(position)?.level == @level
+  // A worker that goes back to a save has that save's level again, and no skip is due.
+  claim identical(self, old self) or @saves.get(position)?.level == @level and @stand_in is none
 
   // A worker that's told to stay where it is loses nothing, and its messages stay good.
   claim if identical(@present, old @present) and position >= (old @saves).size - 1 {
@@ -258,10 +289,11 @@ pub fn Worker.go_to(edit self, position: Size) {
 fn Worker.restore(edit self, position: Size) {
   claim identical(@present, (old @saves)[position].state) and @level == (old @saves)[position].level
   claim identical(@saves, (old @saves)[..position + 1])
-  claim @incarnation > old @incarnation
+  claim @incarnation > old @incarnation and @stand_in is none
 
   @present = @saves[position].state
   @level = @saves[position].level
+  @stand_in = none
   @saves.truncate(position + 1)
   for to, count in @present.sent { @log[to].truncate(count) }
   @incarnation += 1

@@ -27,7 +27,7 @@ test "what a receiver forgets is resent, and what it saved isn't" {
   var ann = Worker.new(0, 2), bob = Worker.new(1, 2)
   messages = ["m1", "m2", "m3"].map(name => ann.send(name, 1))
   _ = bob.receive(messages[1], 1)
-  bob.save("b1")
+  _ = bob.save("b1")
   _ = bob.receive(messages[0], 1)
   bob.restart()
   expect resume_both(edit ann, edit bob).map(message => message.name) == ["m1", "m3"]
@@ -45,7 +45,7 @@ test "going back drops the later saves, and discarding keeps those that are name
   var ann = Worker.new(0, 2)
   for name in ["a1", "a2", "a3"] {
     _ = ann.send("before {name}", 1)
-    ann.save(name)
+    _ = ann.save(name)
   }
 
   ann.go_to(2)

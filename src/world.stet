@@ -125,7 +125,7 @@ pub fn World.send(edit self, id: Size, name: Str, to: Size) {
 
 pub fn World.save(edit self, id: Size, name: Str) {
   var after = copy @nodes[id]
-  after.save(name)
+  _ = after.save(name)
   @record(id, after, [])
 }
 
