@@ -1,3 +1,6 @@
+import random
+import ./network { LossPercent }
+
 // What's said under the script's last line.
 fn last_reply(lines: [Str]) -> List<Text> {
   text = tell(script.parse("workers ann bob\n{lines.join("\n")}"), Network.new(1, 20), false)
@@ -55,4 +58,70 @@ test "tidying says why each save is kept" {
       "bob keeps start, in case ann crashes.",
       "bob keeps b2, in case bob crashes.",
     ]
+}
+
+// Three workers, whose crashes and tidies often overlap.
+fn random_script(seed: Int) -> Script {
+  var rng = random.new(seed), lines: List<Text> = ["workers w0 w1 w2"], arrivals = List<Text>()
+  for number in 0..80 {
+    (id, other) = (rng.below(3), rng.below(3))
+    lines.push(match rng.below(100) {
+      0..=39 if not arrivals.is_empty() =>
+        arrivals[arrivals.size - 1 - rng.below(min(arrivals.size, 4))]
+      40..=59 => "w{id} saves s{number}"
+      60..=63 => "w{id} crashes, w{other} crashes after {rng.below(40)}"
+      64..=66 => "w{id} tidies, w{other} crashes after {rng.below(40)}"
+      else => {
+        arrivals.push("w{other} receives m{number}")
+        "w{id} sends m{number} to w{other}"
+      }
+    })
+  }
+
+  script.parse(lines.join("\n"))
+}
+
+// The script's own lines, and those about forced saves, skips and totals.
+fn costs(plot: Script, policy: Policy, take network: Network) -> List<Text> {
+  text = tell(plot, network, false, true, policy)
+  text.lines()
+    .filter(
+      line => [": w", " first saves ", " skips ", ", skipped "].any(mark => line.contains(mark))
+    )
+    .map(line => "{line}")
+}
+
+test "the network never changes which saves are forced or skipped, or the totals" (
+  script_seed: Int,
+  seed: Int,
+  loss: LossPercent,
+) {
+  set_time_limit(120s)
+  (plot, policy) = (random_script(script_seed), each(Policy.all))
+  expect costs(plot, policy, Network.new(seed, loss)) == costs(plot, policy, Network.new(1, 0))
+}
+
+// Counts what the explanation says of the workers whose names begin so.
+fn recount(text: Str, who: Str) -> Text {
+  var saves = 0, forced = 0, skipped = 0, undone = 0
+  for line in text.lines() {
+    match line.words().list() {
+      [_, name, "saves", _] if name.starts_with(who) => saves += 1
+      [name, "first", "saves", ..] if name.starts_with(who) => forced += 1
+      [name, "skips", ..] if name.starts_with(who) => skipped += 1
+      [name, "goes", "back", ..] if name.starts_with(who) =>
+        undone += line.count(" sent ") + line.count(" received ")
+      else => {}
+    }
+  }
+
+  "saved {saves - skipped}, forced {forced}, skipped {skipped}, undone {undone}.\n"
+}
+
+test "the totals add up what was explained, and change nothing before them" (seed: Int) {
+  (plot, policy) = (random_script(seed), each(Policy.all))
+  text = tell(plot, Network.new(seed, 20), false, false, policy)
+  shares = plot.workers.map(name => "    {name}: {recount(text, name)}")
+  expect tell(plot, Network.new(seed, 20), false, true, policy)
+    == "{text}In all: {recount(text, "w")}{shares.join("")}"
 }

@@ -53,3 +53,15 @@ test "going back drops the later saves, and discarding keeps those that are name
   expect ann.keep_only([2, 0, 2]) == ["a1"]
   expect ann.saves.map(save => save.name) == ["start", "a2"]
 }
+
+test "a copy that's ignored changes nothing, however high its level" {
+  var ann = Worker.new(0, 2, :lean), bob = Worker.new(1, 2, :lean)
+  _ = ann.save("a1")
+  message = ann.send("m1", 1)
+  expect bob.receive(message, 3) == :accepted
+  _ = bob.send("m2", 0)
+  before = bob
+  expect bob.receive(Message { ..message, level: 9 }, 5) == :duplicate
+  expect bob.receive(Message { ..message, number: 2, incarnation: 1, level: 9 }, 6) == :outdated
+  expect bob == before
+}
