@@ -4,11 +4,12 @@ import tasks
 import ./network { Network }
 import ./script
 import ./story
+import ./worker { Policy }
 
 // Runs a script, and fails the test if that goes over a limit.
-fn tell_within(limits: tasks.Limits, lines: [Text]) -> Text {
+fn tell_within(limits: tasks.Limits, lines: [Text], policy: Policy = :free) -> Text {
   plot = script.parse(lines.join("\n"))
-  tasks.isolated(limits, () => story.tell(plot, Network.new(1, 10), false))
+  tasks.isolated(limits, () => story.tell(plot, Network.new(1, 10), false, policy: policy))
 }
 
 test "saves stay small while many messages are overdue" {
@@ -54,7 +55,7 @@ fn busy_script(line_count: Size, workers: Size, arrival: Arrival, receives: Int)
 test "a few workers need at most 2 KB a line, however their messages arrive" {
   set_time_limit(120s)
   lines = busy_script(20_000, each(1, 2, 4), each(Arrival.all), each(5, 25, 45))
-  _ = tell_within(tasks.Limits { memory: 2048 * lines.size }, lines)
+  _ = tell_within(tasks.Limits { memory: 2048 * lines.size }, lines, each(Policy.all))
 }
 
 const crowd = 400
@@ -99,5 +100,5 @@ fn crowd_script(shape: Shape, saves_percent: Int) -> List<Text> {
 
 test "many workers that each talk to a few are traced quickly, in any shape" {
   set_time_limit(120s)
-  _ = tell_within(crowd_limits, crowd_script(each(Shape.all), each(0, 10, 100)))
+  _ = tell_within(crowd_limits, crowd_script(each(Shape.all), each(0, 10, 100)), each(Policy.all))
 }

@@ -20,6 +20,38 @@ awk 'BEGIN {
 expect_lines 40000 " can't use "
 expect_lines 2 ' goes back to start,'
 
+# Forced saves stop it at the first step.
+"$PROGRAM" domino --policy forced --totals > out
+expect_lines 1 '^In all: saved 40000, forced 39999, skipped 0, undone 2\.$'
+"$PROGRAM" domino --policy lean --totals > out
+expect_lines 1 '^In all: saved 20000, forced 20000, skipped 20000, undone 2\.$'
+
+# Eight workers in a ring swap messages for 200 steps, and each saves at its own tenth step.
+awk 'BEGIN {
+  print "workers w0 w1 w2 w3 w4 w5 w6 w7"
+  for (step = 0; step < 200; step++) {
+    for (i = 0; i < 8; i++) {
+      print "w" i " sends r" step "." i " to w" (i + 1) % 8
+      print "w" i " sends l" step "." i " to w" (i + 7) % 8
+    }
+    for (i = 0; i < 8; i++) {
+      print "w" i " receives r" step "." (i + 7) % 8
+      print "w" i " receives l" step "." (i + 1) % 8
+      if (step % 10 == i) print "w" i " saves s" step
+    }
+  }
+  print "w7 crashes"
+}' > ring
+"$PROGRAM" ring --totals > out
+expect_lines 8 ' goes back to start,'
+expect_lines 1 '^In all: saved 160, forced 0, skipped 0, undone 6400\.$'
+for policy in forced lean; do
+  "$PROGRAM" ring --policy $policy > out
+  newest=$(sed -n 's/.*w7 restarts on another machine, from \(.*\)\.$/\1/p' out)
+  expect_lines 1 "w7 goes back to $newest,"
+  expect_lines 0 ' goes back to start,'
+done
+
 # A lost message that has been passed along 200 workers, on a very bad network.
 awk 'BEGIN {
   printf "workers"
