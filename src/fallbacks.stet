@@ -7,7 +7,7 @@
 part of line
 
 // How many of a worker's saves are left once it's on the line.
-spec fn saves_left(histories: [History], line: [Size], worker: Int) -> Int {
+pub spec fn saves_left(histories: [History], line: [Size], worker: Int) -> Int {
   min(histories.get(worker)?.save_count else 0, (line.get(worker) else 0) + 1)
 }
 

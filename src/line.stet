@@ -32,7 +32,7 @@ spec fn sent(histories: [History], sender: Int, at: Int, receiver: Int) -> Int {
 }
 
 // A worker's counts only grow along its history.
-spec fn only_grows(histories: [History]) -> Bool {
+pub spec fn only_grows(histories: [History]) -> Bool {
   every worker in 0..histories.size {
     every other in 0..histories.size {
       every later in 0..histories[worker].states.size {
@@ -58,12 +58,12 @@ spec fn has_no_orphans_from(histories: [History], line: [Size], sender: Int) -> 
   }
 }
 
-spec fn is_compatible(histories: [History], line: [Size]) -> Bool {
+pub spec fn is_compatible(histories: [History], line: [Size]) -> Bool {
   is_line(histories, line)
     and every sender in 0..line.size { has_no_orphans_from(histories, line, sender) }
 }
 
-spec fn is_no_later(line: [Size], limit: [Size]) -> Bool {
+pub spec fn is_no_later(line: [Size], limit: [Size]) -> Bool {
   line.size == limit.size and every worker in 0..line.size { line[worker] <= limit[worker] }
 }
 

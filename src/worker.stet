@@ -45,6 +45,10 @@ pub type Worker {
   // The saves are in order, and the present comes after them all.
   claim every save in @saves { comes_before(save.state, @present) }
   claim are_in_order(@saves)
+  claim every save in @saves { save.level <= @level }
+
+  // No other policy skips a save.
+  claim @policy is :lean or @stand_in is none
 
   // The log has the name of each message that the worker remembers sending, and of no other.
   claim @log.size == @present.sent.size
@@ -67,11 +71,16 @@ spec fn comes_before(earlier: State, later: State) -> Bool {
   (earlier.steps < later.steps or identical(earlier, later))
     and earlier.sent.size == later.sent.size
     and every to, count in earlier.sent { count <= later.sent[to] }
+    and earlier.inboxes.size == later.inboxes.size
+    and every from, inbox in earlier.inboxes { inbox.highest <= later.inboxes[from].highest }
 }
 
 spec fn are_in_order(saves: [Save]) -> Bool {
   every later in 0..saves.size {
-    every earlier in 0..later { comes_before(saves[earlier].state, saves[later].state) }
+    every earlier in 0..later {
+      comes_before(saves[earlier].state, saves[later].state)
+        and saves[earlier].level <= saves[later].level
+    }
   }
 }
 
@@ -85,6 +94,11 @@ pub spec fn Worker.has_history(self, history: History) -> Bool {
 
 pub spec fn Worker.state_at(self, position: Int) -> State {
   @saves.get(position)?.state else @present
+}
+
+// The level of one of the messages that the worker remembers sending.
+pub spec fn Worker.level_of(self, to: Int, number: Int) -> Int {
+  @log.get(to)?.get(number - 1)?.level else 0
 }
 
 spec fn extends(before: [List<LogEntry>], after: [List<LogEntry>]) -> Bool {
@@ -112,7 +126,8 @@ spec fn Worker.has_in_flight(self, inboxes: [Inbox], messages: [Message]) -> Boo
 }
 
 pub fn Worker.new(id: Size, worker_count: Size, policy: Policy = :free) -> Worker {
-  claim result.policy == policy and result.level == 0 and result.saves.all(save => save.level == 0)
+  claim result.policy == policy and result.stand_in is none
+  claim result.level == 0 and result.saves.all(save => save.level == 0)
 
   present = State.new(worker_count)
   Worker {
@@ -322,6 +337,14 @@ pub fn Worker.keep_only(edit self, positions: [Size]) -> List<Text> {
 }
 
 pub spec fn saves_at(saves: [Save], positions: [Size]) -> [Save] {
+  claim every kept in result {
+    any save in saves { identical(save, kept) }
+  }
+
+  claim if saves.size > 0 and positions.has(saves.size - 1) {
+    identical(result.last(), saves.last())
+  }
+
   last = saves.last() else return []
   earlier = saves_at(saves[..saves.size - 1], positions)
   if positions.has(saves.size - 1) { earlier + [last] } else { earlier }

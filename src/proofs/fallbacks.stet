@@ -154,3 +154,65 @@ proof fn fallbacks_cover(
   // The later line is settled, so nobody moved.
   prove is_no_later(moved, later)
 }
+
+// `moved` is compatible, and lies between `other` and the plan's line. Each worker that `other`
+// has at a save is at one that the plan keeps.
+pub spec fn is_kept_version(
+  histories: [History],
+  plan: Plan,
+  other: [Size],
+  moved: [Size],
+) -> Bool {
+  is_compatible(histories, moved)
+    and is_no_later(other, moved)
+    and is_no_later(moved, plan.line)
+    and every worker in 0..other.size {
+      if is_thrown_back(histories, plan.line, other, worker) {
+        is_thrown_back(histories, plan.line, moved, worker)
+          and any fallback in plan.fallbacks { fallback.get(worker) == moved[worker] }
+      }
+    }
+}
+
+pub proof fn kept_saves_will_do(histories: [History], plan: Plan, other: [Size]) {
+  require only_grows(histories), is_plan(histories, plan)
+  require is_compatible(histories, other), is_no_later(other, plan.line)
+  require every history in histories { history.states.size <= history.save_count + 1 }
+  claim any moved: Line { is_kept_version(histories, plan, other, moved) }
+
+  spec (line, fallbacks) = (plan.line, plan.fallbacks)
+  prove every crashed in 0..line.size {
+    if is_thrown_back(histories, line, other, crashed) { is_no_later(other, fallbacks[crashed]) }
+  }
+
+  spec moved = range_list(0, line.size)
+    .map(worker => if is_thrown_back(histories, line, other, worker) {
+      position_on(
+        fallbacks,
+        worst_crash(histories, line, fallbacks, other, worker, line.size),
+        worker,
+      )
+    } else {
+      other[worker]
+    })
+
+  prove is_no_later(other, moved)
+  prove is_no_later(moved, line)
+  prove every sender in 0..line.size {
+    every receiver in 0..line.size {
+      heard(histories, receiver, moved[receiver], sender)
+        <= sent(histories, sender, moved[sender], receiver)
+    }
+  } by {
+    prove has_no_orphans_from(histories, line, sender)
+    if not is_thrown_back(histories, line, other, receiver) {
+      prove sent(histories, sender, other[sender], receiver)
+        <= sent(histories, sender, moved[sender], receiver)
+    } else if is_thrown_back(histories, line, other, sender) {
+      spec worst = worst_crash(histories, line, fallbacks, other, sender, line.size)
+      prove moved[receiver] <= position_on(fallbacks, worst, receiver)
+    }
+  }
+
+  prove is_kept_version(histories, plan, other, moved)
+}
