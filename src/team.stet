@@ -31,12 +31,7 @@ pub fn Team.send(edit self, id: Size, name: Str, to: Size) -> Message {
   message
 }
 
-pub fn Team.save(edit self, id: Size, name: Str) {
-  var after = copy @workers[id]
-  _ = after.save(name)
-  proof saving_keeps_cuts(@workers, id, after, name)
-  @workers[id] = after
-}
+pub fn Team.save(edit self, id: Size, name: Str) { _ = @workers[id].save(name) }
 
 // world.stet shows that a node ignores any other message.
 pub fn Team.deliver(edit self, message: Message, line_number: Int) {

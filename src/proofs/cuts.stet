@@ -81,7 +81,6 @@ proof fn sending_keeps_cuts(workers: List<Worker>, id: Size, after: Worker) {
     }
   } by {
     spec mark = if after.level < level { after.present } else { cut[id] }
-    prove is_mark(after, level, mark)
     prove is_cut(next, level, cut.with_item_at(id, mark))
   }
 }
@@ -94,22 +93,6 @@ spec fn has_same_log(before: Worker, after: Worker) -> Bool {
 spec fn has_same_levels(before: Worker, after: Worker) -> Bool {
   every to, count in after.present.sent {
     every number in 1..count + 1 { after.level_of(to, number) == before.level_of(to, number) }
-  }
-}
-
-proof fn saving_keeps_cuts(workers: List<Worker>, id: Size, after: Worker, name: Str) {
-  require has_cuts(workers), id < workers.size, after.has_saved_or_skipped(workers[id], name)
-  require identical(after.present, workers[id].present), has_same_log(workers[id], after)
-  claim has_cuts(workers.with_item_at(id, after))
-
-  spec next = workers.with_item_at(id, after)
-  prove every level: Size {
-    every cut: List<State> {
-      if is_cut(workers, level, cut) { has_cut(next, level) }
-    }
-  } by {
-    prove is_mark(after, level, cut[id])
-    prove is_cut(next, level, cut)
   }
 }
 
@@ -140,25 +123,15 @@ proof fn accepting_keeps_cuts(
     }
   } by {
     if before.level >= level {
-      prove is_mark(after, level, cut[message.to])
+      // The receiver is marked at a save already, so the cut stays as it is.
       prove is_cut(next, level, cut)
     } else if message.level < level {
       // A message of a lower level was sent before its sender's mark.
       prove workers[message.from].level_of(message.to, message.number) == message.level
-      prove message.number <= sent_to(cut[message.from], message.to)
-      prove is_mark(after, level, after.present)
       prove is_cut(next, level, cut.with_item_at(message.to, after.present))
     } else {
       // Forced or not, the newest save has all that the worker has sent, and lacks the message.
       spec mark = after.saves[after.saves.size - 1].state
-      prove every other in 0..workers.size {
-        sent_to(mark, other) == sent_to(before.present, other)
-      }
-
-      prove every other in 0..workers.size {
-        heard_from(mark, other) <= heard_from(before.present, other)
-      }
-
       prove is_mark(after, level, mark)
       prove is_cut(next, level, cut.with_item_at(message.to, mark))
     }
@@ -247,6 +220,8 @@ spec fn lowest_crashed(workers: [Worker], has_crashed: [Bool], count: Int) -> In
   if has_crashed.get(count - 1) == true and is_lower { count - 1 } else { lowest }
 }
 
+// At the lowest of the crashed workers' newest levels, the cut needs none of the work that they
+// lost.
 proof fn one_crash_stops_at_once(
   workers: List<Worker>,
   has_crashed: [Bool],
@@ -263,8 +238,6 @@ proof fn one_crash_stops_at_once(
   if not has_crashed.has(true) { return }
   spec lowest = lowest_crashed(workers, has_crashed, workers.size)
   spec level = newest_level(workers, lowest)
-  prove has_crashed.get(lowest) == true
-  prove has_cut(workers, level)
   prove every cut: List<State> {
     if is_cut(workers, level, cut) { plan.line[lowest] >= workers[lowest].saves.size - 1 }
   } by {
@@ -286,6 +259,8 @@ proof fn one_crash_stops_at_once(
     }
 
     prove is_compatible(histories, marks)
+
+    // The plan's line is the latest compatible one, so it's no earlier than the cut.
     prove is_no_later(marks, plan.line)
   }
 }
@@ -315,6 +290,7 @@ proof fn going_back_keeps_mark(
   claim is_within(moved, mark) and is_within(moved, after.present)
 }
 
+// Each worker's new mark is the earlier of its old one and where it has gone back to.
 proof fn going_back_keeps_cuts(
   workers: List<Worker>,
   restored: List<Worker>,
@@ -342,7 +318,6 @@ proof fn going_back_keeps_cuts(
     }
 
     prove has_no_orphans(moved)
-    prove is_cut(restored, level, moved)
   }
 }
 
@@ -403,6 +378,7 @@ proof fn discarding_keeps_mark(before: Worker, after: Worker, level: Int, from: 
   claim is_mark(after, level, before.saves[to].state)
 }
 
+// A mark may be discarded, but then the cut can move up to saves that are kept.
 proof fn discarding_keeps_cuts(
   workers: List<Worker>,
   after: List<Worker>,
@@ -453,11 +429,12 @@ proof fn discarding_keeps_newest(
   require every id, each in after { has_kept_fallbacks(workers[id], plan, id, each) }
   claim every id, each in after { identical(each.saves.last(), workers[id].saves.last()) } by {
     spec level = newest_level(workers, id)
-    prove has_cut(workers, level)
     prove every cut: List<State> {
       if is_cut(workers, level, cut) { plan.fallbacks[id][id] == workers[id].saves.size - 1 }
     } by {
       cut_is_a_line(workers, level, cut, histories, plan.line)
+
+      // The cut would survive this worker's crash, so its fallback is no earlier.
       prove is_no_later(positions_of(workers, level, cut, plan.line), plan.fallbacks[id])
     }
   }

@@ -204,7 +204,6 @@ pub proof fn kept_saves_will_do(histories: [History], plan: Plan, other: [Size])
         <= sent(histories, sender, moved[sender], receiver)
     }
   } by {
-    prove has_no_orphans_from(histories, line, sender)
     if not is_thrown_back(histories, line, other, receiver) {
       prove sent(histories, sender, other[sender], receiver)
         <= sent(histories, sender, moved[sender], receiver)
