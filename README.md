@@ -7,6 +7,7 @@ what was in flight. The command explains each rollback, and says which saves can
     stet build
     tmp/main examples/domino.txt
     tmp/main examples/overlap.txt --packets --loss 30 --seed 2
+    tmp/main examples/rally.txt --policy lean --totals
 
 The first example prints this about its crash:
 
@@ -30,12 +31,35 @@ default), and `--seed` picks which. With no file, the script is read from standa
 code is 1 for a mistake in the script, 2 for a bad option or file, and 3 if output was lost. A
 closed pipe ends it quietly, with 141.
 
-`--totals` ends the output with the sums, and then each worker's share. `saved` counts the `saves`
-lines that were carried out, even if they were later undone or discarded. `undone` counts the sends
-and receives that were rolled back.
-
 Each save has a count for every worker, so a cluster's memory grows with the square of its size. A
-thousand workers need about 400 MB.
+thousand workers need about 400 MB, and some 150 KB more for each save that they hold, forced or not.
+
+## Stopping the domino effect
+
+`--policy` says when the workers save:
+- `free`, the default: only when the script says so. One crash can send everyone back to `start`.
+- `forced`: each `saves` line raises the worker's *level*, and messages carry their sender's level. A
+  worker that accepts a message of a higher level takes that level, and if it has sent anything since
+  its newest save, it first saves `forced#N`, where N is the line's number. A worker that crashes
+  alone then goes back to its newest save and no further.
+- `lean`: the same, but a forced save also stands in for the worker's next `saves` line, which is
+  skipped. Going back to a save cancels that.
+
+`--totals` ends the output with the sums, and then each worker's share. `saved` counts the `saves`
+lines that were carried out, and `undone` the sends and receives that were rolled back. Saves and
+skips still count if they're later undone or discarded.
+
+In examples/rally.txt, ann and bob pass four messages to and fro, with a `saves` line after each of
+the first three. Then ann crashes.
+
+| Policy | ann goes back to | bob goes back to | In all |
+|-|-|-|-|
+| `free` | start | start | saved 3, forced 0, skipped 0, undone 8 |
+| `forced` | a2 | forced#12 | saved 3, forced 3, skipped 0, undone 2 |
+| `lean` | a2 | forced#12 | saved 2, forced 2, skipped 1, undone 2 |
+
+So `free` loses all the work, `forced` keeps most of it for three more saves, and here `lean` does as
+well for one more. NOTES.md has the rules in full.
 
 ## Scripts
 
@@ -62,8 +86,8 @@ out to cover every later set of crashes (src/fallbacks.stet). Each rollback star
 
 ## What's proved, and what's tested
 
-The proofs hold for any number of workers. They're about calls that return, so none says that a
-recovery finishes.
+The proofs hold for any number of workers, and under each policy unless they name some. They're about
+calls that return, so none says that a recovery finishes.
 
 **Proved of all the nodes together** (src/world.stet), whatever the network loses, repeats or delays,
 and however work, crashes and rounds overlap:
@@ -78,6 +102,14 @@ and however work, crashes and rounds overlap:
 
 This proof runs the real nodes, but on a network of its own. That the command's network and cluster
 pass packets and messages on unchanged is only tested.
+
+**Proved of `forced` and `lean`** (src/team.stet), after any work, rollbacks and discards:
+- Of the workers that crash together, at least one goes back to its newest save and no further. So
+  one that crashes alone does.
+- No worker discards the newest save that a rollback has left it.
+
+This proof runs the real workers and plans, but each recovery happens all at once, and only messages
+that still stand arrive. That it also holds when a crash cuts a round short is only tested.
 
 **Proved of a plan** (src/line.stet, src/fallbacks.stet, src/discards.stet):
 - Its states are compatible, no compatible choice is later for any worker, and a plan is found
@@ -98,16 +130,20 @@ pass packets and messages on unchanged is only tested.
   reasons as it makes the orders. A reason names the save or unsaved work that's ruled out, the
   highest-numbered message that this has from the sender, and a save where the sender hadn't sent it.
 - On resuming, if any incarnation is new to it, it resends just the messages that it has sent and
-  that the receivers' reported inboxes lack, each with its own name, receiver and number, and the
-  present incarnation. Otherwise it resends nothing.
+  that the receivers' reported inboxes lack, each with its own name, receiver, number and first level,
+  and the present incarnation. Otherwise it resends nothing.
 - A save holds its state at that moment. It remembers each message that it accepts, and doesn't accept
   one that it remembers. It never takes back a message without starting a new incarnation.
+- It changes its level, forces a save and skips one just when its policy says so, and a copy that it
+  ignores changes nothing. Going back to a save restores that save's level, and cancels a skip.
 
 **Only tested:** that recovery finishes; that every message which still stands can arrive in the end,
-through overlapping rounds; what the command says was undone, resent, kept or discarded; and reading
-scripts and wording the explanation. Clusters of one to five nodes are compared with a model that
-never discards a save and tries every combination, under lost, repeated and late packets and
-overlapping crashes. That comparison also checks each reason's message and saves (src/model.tests).
+through overlapping rounds; what the command says was forced, skipped, undone, resent, kept or
+discarded; the totals; that the network never changes them, or which saves are forced or skipped; and
+reading options and scripts and wording the explanation. Under each policy, clusters of one to five
+nodes are compared with a model that never discards a save and tries every combination, under lost,
+repeated and late packets and overlapping crashes. That comparison also checks each reason's message
+and saves (src/model.tests).
 Memory is tested on long scripts with many overdue messages, and time on clusters of 400 workers
 (src/cost.tests).
 

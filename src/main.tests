@@ -418,3 +418,17 @@ test "a worker that goes back loses a level that it took without saving" with sc
         bob: saved 0, forced 1, skipped 1, undone 2.
     """)
 }
+
+test "the README's comparison of the policies" with scenarios {
+  (policy, ann, bob, sums) = each(
+    ("free", "start", "start", "saved 3, forced 0, skipped 0, undone 8"),
+    ("forced", "a2", "forced#12", "saved 3, forced 3, skipped 0, undone 2"),
+    ("lean", "a2", "forced#12", "saved 2, forced 2, skipped 1, undone 2"),
+  )
+
+  with_tool(() => {
+    output = run_command("--policy {policy} --totals", input: rally.utf8_lossy()).stdout
+    expect output.contains("ann goes back to {ann},") and output.contains("bob goes back to {bob},")
+    expect output.contains("\nIn all: {sums}.\n")
+  })
+}
