@@ -134,8 +134,9 @@ that still stand arrive. That it also holds when a crash cuts a round short is o
   and the present incarnation. Otherwise it resends nothing.
 - A save holds its state at that moment. It remembers each message that it accepts, and doesn't accept
   one that it remembers. It never takes back a message without starting a new incarnation.
-- It changes its level, forces a save and skips one just when its policy says so, and a copy that it
-  ignores changes nothing. Going back to a save restores that save's level, and cancels a skip.
+- A `saves` line or an accepted message leaves it with just the level, the saves and the skip that its
+  policy calls for, and a copy that it ignores changes nothing. Going back to a save restores that
+  save's level, and cancels a skip.
 
 **Only tested:** that recovery finishes; that every message which still stands can arrive in the end,
 through overlapping rounds; what the command says was forced, skipped, undone, resent, kept or

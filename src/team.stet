@@ -33,7 +33,7 @@ pub fn Team.send(edit self, id: Size, name: Str, to: Size) -> Message {
 
 pub fn Team.save(edit self, id: Size, name: Str) { _ = @workers[id].save(name) }
 
-// world.stet shows that a node ignores any other message.
+// world.stet shows that once a recovery has reached everyone, a node ignores any other message.
 pub fn Team.deliver(edit self, message: Message, line_number: Int) {
   proved require @workers.get(message.from) is some(sender) and sender.stands_by(message)
 
