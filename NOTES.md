@@ -1,20 +1,26 @@
 # Notes
 
 ## Open questions about the spec
-None.
+- **Should `prunes` remove an older save that a recovery could need?** The ticket says that the older
+  saves go, but SPEC.md and rule 4 say that a needed save never does. They clash under every policy.
+  If bob sends m1, and ann receives it, saves a1 and prunes to 1, then bob's crash would leave ann
+  nowhere to go but `start`. The rule wins: ann keeps `start` too, and says why. So a worker can hold
+  more than N saves after `prunes to N`. A hard limit would need a new rule, such as making bob save.
 
 ## Rules that must always hold
 1. No restored worker remembers receiving a message that its sender hasn't sent.
 2. Nobody rolls back further than the dependencies require.
 3. Messages from an abandoned stretch of work are ignored.
-4. No save that a recovery could need, now or later, is discarded.
+4. No save that a recovery could need, now or later, is discarded or pruned.
 5. A message that was in flight is resent, and nobody counts a message twice.
 6. Recovery finishes, even if the network loses packets or another worker crashes meanwhile.
 7. Under `forced` and `lean`, no save is useless: a worker that crashes alone goes back to its newest
    save and no further, whatever came before. When several crash together, at least one of them does.
 8. The network never changes which saves are forced or skipped, or the totals.
+9. `prunes to N` never removes one of that worker's newest N saves, or any save of another worker.
+10. Pruning undoes nobody's work, and resends no message.
 
-Rules 1 to 6 hold under every policy.
+Rules 1 to 6, 9 and 10 hold under every policy.
 
 ## Other rules
 - A script with a mistake is refused whole, before any of it runs.
@@ -58,3 +64,16 @@ Rules 1 to 6 hold under every policy.
 - `--totals` ends the output with the sums, and then each worker in the order of the `workers` line.
   `saved` counts the `saves` lines that were carried out. Saves and skips still count if they're later
   undone or discarded. `undone` counts the sends and receives in the worker's `undoes:` lists.
+
+## Pruning
+- `ann prunes to N` removes each of ann's saves that's older than its newest N and that no recovery
+  can need, and lists them oldest first. If none goes, it says that ann has nothing to prune. It then
+  lists each older save that has to stay, in a tidy's words.
+- It counts the saves that ann holds at that moment, including `start` and forced saves. It acts once,
+  so a save that had to stay is left until a later prune, tidy or recovery.
+- A pruned save is never listed later as discarded or kept, and its name still counts as used. Like a
+  discarded one, it's listed as undone if a rollback goes past it, and has no "can't use" reason.
+- Pruning changes no level and no total, and doesn't cancel a skip that's due.
+- N is from 1 to 4294967295. The line takes no `after`, and can't be part of a list.
+- To learn which saves are needed, ann leads a round, which `--packets` shows and `--loss` applies to.
+  If ann holds no more than N saves, it sends nothing.
