@@ -87,7 +87,10 @@ fn recover_both(edit kept: List<Worker>, edit all: List<Worker>) -> Recovery {
   for id in 0..all.size {
     all[id].go_to(recovery.ideal.line[id])
     kept[id].go_to(recovery.real.line[id])
-    _ = kept[id].keep_only(recovery.real.fallbacks.map(fallback => fallback[id]))
+    _ = kept[id].keep_only(
+      recovery.real.fallbacks.map(fallback => fallback[id]),
+      kept[id].saves.size,
+    )
     expect kept[id].present == all[id].present
   }
 

@@ -1,7 +1,9 @@
 // The rules that each node follows. A node knows only its own worker and the packets that reach it,
 // and it acts by returning effects for its surroundings to carry out.
 import ./leader { Leader }
-import ./protocol { Briefing, Order, Packet, Reason, Reply, Report, Request, Round, Standing }
+import ./protocol {
+  Briefing, Order, Packet, Reason, Reply, Report, Request, Round, SpareCount, Standing,
+}
 import ./worker { Message, Policy, Receipt, Worker, names_not_at, saves_at }
 
 // How long a leader waits for a reply before it asks again.
@@ -15,7 +17,7 @@ pub type Effect =
   // The rest only say what happened.
   | restarted(save: Text)
   | traced(List<Reason>)
-  | sorted_saves(kept: List<KeptSave>, discarded: List<Text>)
+  | sorted_saves(kept: List<KeptSave>, discarded: List<Text>)  // Spares are in neither list.
 
 // A save, and the workers whose crash would bring its owner back to it.
 pub data KeptSave { name: Text, needed_for: List<Size> }
@@ -77,12 +79,14 @@ spec fn is_past(request: Request, phase: Phase) -> Bool {
   request is :pause and phase is not :paused or request is :restore(_) and phase is :working
 }
 
-// The worker is in the state that the order chose, and has just the saves on its fallbacks.
-pub spec fn has_carried_out(before: Worker, order: Order, after: Worker) -> Bool {
+// The worker is in the state that the order chose, and has just the saves on its fallbacks and any
+// that the round spares.
+pub spec fn has_carried_out(before: Worker, round: Round, order: Order, after: Worker) -> Bool {
+  left = before.saves.first_items(order.position + 1)
   identical(after.present, before.state_at(order.position))
     and identical(
       after.saves,
-      saves_at(before.saves.first_items(order.position + 1), order.fallbacks),
+      saves_at(left, order.fallbacks, round.first_spare(before.id, left.size)),
     )
 }
 
@@ -159,14 +163,19 @@ pub fn Node.restart(edit self) -> List<Effect> {
 }
 
 // If nobody has crashed, a round rolls nobody back, and just discards the saves that aren't needed.
-pub fn Node.start_round(edit self) -> List<Effect> {
+pub fn Node.start_round(edit self, prunes_to: u32 = 0) -> List<Effect> {
   claim @round > old @round and @phase is :paused and @vouches_for_all(result)
   claim @leader is some(leading) and leading.is_starting(@worker.present.sent.size)
   claim identical(@worker, old @worker)
 
-  @join(Round { number: @round.number + 1, leader: @worker.id })
+  @join(Round { number: @round.number + 1, leader: @worker.id, prunes_to })
   @leader = Leader.new(@worker.present.sent.size)
   @ask()
+}
+
+// A node can't tell by itself which of its older saves a recovery could need, so it leads a round.
+pub fn Node.prune(edit self, count: SpareCount) -> List<Effect> {
+  if @worker.saves.size <= count { [] } else { @start_round(count) }
 }
 
 fn Node.join(edit self, round: Round) {
@@ -211,7 +220,7 @@ pub fn Node.handle(edit self, take packet: Packet) -> List<Effect> {
     spec before: Phase = if packet.round > old @round { :paused } else { old @phase }
     @round == packet.round and match (before, packet.body) {
       (:paused, :request(:restore(order))) =>
-        @phase is :restored and has_carried_out(old @worker, order, @worker)
+        @phase is :restored and has_carried_out(old @worker, @round, order, @worker)
       (:restored, :request(:resume(briefing))) =>
         @phase is :working and has_resumed(old @worker, briefing, @worker, result)
       else => @phase == before and identical(@worker, old @worker)
@@ -283,15 +292,16 @@ fn Node.obey(edit self, request: Request) -> List<Effect> {
 }
 
 fn Node.restore(edit self, order: Order) -> Effect {
-  claim has_carried_out(old @worker, order, @worker)
+  spec left = (old @worker.saves).first_items(order.position + 1)
+  claim has_carried_out(old @worker, @round, order, @worker)
   claim result is :sorted_saves(_, discarded)
-    and discarded
-      == names_not_at((old @worker.saves).first_items(order.position + 1), order.fallbacks)
+    and discarded == names_not_at(left, order.fallbacks, @round.first_spare(@worker.id, left.size))
 
   @phase = :restored
   @worker.go_to(order.position)
+  first_spare = @round.first_spare(@worker.id, @worker.saves.size)
   var kept = List<KeptSave>()
-  for position, save in @worker.saves {
+  for position, save in @worker.saves[..first_spare] {
     var needed_for = List<Size>()
     for crashed, fallback in order.fallbacks {
       stays_put = fallback == order.position and crashed != @worker.id
@@ -301,7 +311,7 @@ fn Node.restore(edit self, order: Order) -> Effect {
     if not needed_for.is_empty() { kept.push(KeptSave { name: save.name, needed_for }) }
   }
 
-  :sorted_saves(kept, @worker.keep_only(order.fallbacks))
+  :sorted_saves(kept, @worker.keep_only(order.fallbacks, first_spare))
 }
 
 fn Node.hear(edit self, from: Size, take reply: Reply) -> List<Effect> {

@@ -47,3 +47,27 @@ test "of two rounds at once, only the higher one decides" {
   expect effects.count(effect => effect is :traced(_)) == 1
   expect nodes.all(node => node.is_idle() and node.round == Round { number: 1, leader: 2 })
 }
+
+fn save_names(nodes: [Node]) -> List<List<Text>> {
+  nodes.map(node => node.worker.saves.map(save => save.name))
+}
+
+test "a node prunes only its own saves, and keeps the newest and those that a crash could need" {
+  var nodes = new_nodes(2)
+  _ = nodes[1].save("b1")
+  _ = nodes[0].receive(nodes[1].send("m1", 0), 1)
+  for name in ["a1", "a2", "a3", "a4"] { _ = nodes[0].save(name) }
+  effects = finish(edit nodes, nodes[0].prune(2))
+  expect effects.has(:sorted_saves([KeptSave { name: "start", needed_for: [1] }], ["a1", "a2"]))
+  expect save_names(nodes) == [["start", "a3", "a4"], ["start", "b1"]]
+
+  // The next round spares nothing.
+  _ = finish(edit nodes, nodes[0].start_round())
+  expect save_names(nodes) == [["start", "a4"], ["b1"]]
+}
+
+test "a node that has no older saves to prune asks nobody" {
+  var nodes = new_nodes(2)
+  _ = nodes[0].save("a1")
+  expect nodes[0].prune(each(2, 3)).is_empty() and nodes[0].is_idle()
+}

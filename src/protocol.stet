@@ -6,10 +6,23 @@
 import ./line { History, Plan }
 import ./state { Inbox }
 
-// If rounds overlap, every node follows the highest.
-pub data Round { number: Size, leader: Size }
+// How many of its newest saves a worker keeps when it prunes.
+pub type SpareCount = u32 where it >= 1
+
+// If rounds overlap, every node follows the highest. No two have the same number and leader.
+pub data Round {
+  number: Size,
+  leader: Size,
+  prunes_to: u32 = 0,  // This is a SpareCount if the leader is pruning, and otherwise 0.
+}
 
 pub Round is Ordered
+
+// A worker keeps its saves from this position on, whether or not a recovery could need them.
+pub fn Round.first_spare(self, worker: Size, save_count: Size) -> Size {
+  if @prunes_to == 0 { return save_count }
+  if worker == @leader and save_count > @prunes_to { save_count - @prunes_to } else { 0 }
+}
 
 pub data Packet { from: Size, to: Size, round: Round, body: Body }
 

@@ -111,7 +111,7 @@ fn discard_and_resume(before: Worker, kept: [Size], incarnations: [Size]) -> Wor
   claim every position in kept { has_kept(before, position, result) }
 
   var after = copy before
-  _ = after.keep_only(kept)
+  _ = after.keep_only(kept, after.saves.size)
   _ = after.resume(incarnations, [])
   after
 }

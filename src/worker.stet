@@ -314,8 +314,9 @@ fn Worker.restore(edit self, position: Size) {
   @incarnation += 1
 }
 
-// Discards every save but those at these positions, and returns the names of those it discarded.
-pub fn Worker.keep_only(edit self, positions: [Size]) -> List<Text> {
+// Keeps the saves at these positions, and all those from `first_spare` on. Returns the names of the
+// others, which it discards.
+pub fn Worker.keep_only(edit self, positions: [Size], first_spare: Size) -> List<Text> {
   claim every position in positions {
     if position < (old @saves).size {
       any save in @saves { identical(save, (old @saves)[position]) }
@@ -323,20 +324,24 @@ pub fn Worker.keep_only(edit self, positions: [Size]) -> List<Text> {
   }
 
   // It keeps no others, names just those, and changes nothing else.
-  claim identical(@saves, saves_at(old @saves, positions))
-  claim result == names_not_at(old @saves, positions)
+  claim identical(@saves, saves_at(old @saves, positions, first_spare))
+  claim result == names_not_at(old @saves, positions, first_spare)
   claim identical(self, Worker { ..old self, saves: @saves })
 
   var kept = List<Save>(), discarded = List<Text>()
   for position, save in @saves {
-    if positions.has(position) { kept.push(save) } else { discarded.push(save.name) }
+    if position >= first_spare or positions.has(position) {
+      kept.push(save)
+    } else {
+      discarded.push(save.name)
+    }
   }
 
   @saves = kept
   discarded
 }
 
-pub spec fn saves_at(saves: [Save], positions: [Size]) -> [Save] {
+pub spec fn saves_at(saves: [Save], positions: [Size], first_spare: Int) -> [Save] {
   claim every kept in result {
     any save in saves { identical(save, kept) }
   }
@@ -346,14 +351,18 @@ pub spec fn saves_at(saves: [Save], positions: [Size]) -> [Save] {
   }
 
   last = saves.last() else return []
-  earlier = saves_at(saves[..saves.size - 1], positions)
-  if positions.has(saves.size - 1) { earlier + [last] } else { earlier }
+  earlier = saves_at(saves[..saves.size - 1], positions, first_spare)
+  if saves.size > first_spare or positions.has(saves.size - 1) { earlier + [last] } else { earlier }
 }
 
-pub spec fn names_not_at(saves: [Save], positions: [Size]) -> [Text] {
+pub spec fn names_not_at(saves: [Save], positions: [Size], first_spare: Int) -> [Text] {
   last = saves.last() else return []
-  earlier = names_not_at(saves[..saves.size - 1], positions)
-  if positions.has(saves.size - 1) { earlier } else { earlier + [last.name] }
+  earlier = names_not_at(saves[..saves.size - 1], positions, first_spare)
+  if saves.size > first_spare or positions.has(saves.size - 1) {
+    earlier
+  } else {
+    earlier + [last.name]
+  }
 }
 
 // Learns everyone's incarnation after a recovery, and what each has received from this worker.

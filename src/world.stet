@@ -36,7 +36,7 @@ pub type World {
   }
 
   // A node that has restored has carried out its part of the plan for everyone's real histories.
-  // So it's on the recovery line, and has just the saves that are on a fallback.
+  // So it's on the recovery line, and has just the saves that are on a fallback or are spared.
   claim every id, each in @nodes {
     if each.phase is :restored {
       is_on_plan(@pauses, @nodes.size, each.round, id, each.worker)
@@ -74,7 +74,7 @@ spec fn are_compatible(nodes: [Node]) -> Bool {
 spec fn is_on_plan(pauses: Pauses, count: Int, round: Round, id: Size, after: Worker) -> Bool {
   before = pauses.get((round, id)) else return false
   any order: Order {
-    is_ordered(pauses, count, round, id, order) and has_carried_out(before, order, after)
+    is_ordered(pauses, count, round, id, order) and has_carried_out(before, round, order, after)
   }
 }
 
