@@ -71,6 +71,7 @@ well for one more. NOTES.md has the rules in full.
 | `ann saves a1` | ann saves its state. |
 | `ann crashes` | ann loses its unsaved work, restarts and leads a recovery. |
 | `ann tidies` | The nodes discard the saves that aren't needed, and say why they keep the rest. |
+| `ann prunes to 2` | ann keeps its newest 2 saves and discards its older ones, except any that a recovery could need. |
 | `ann crashes, bob crashes after 6` | bob crashes 6 ticks into the recovery. Any crashes and tidies can be combined so. |
 
 Lines end in LF or CRLF, and a lone CR counts as a space. `#` begins a comment. Every script

@@ -1,12 +1,12 @@
 // Runs the nodes on the simulated network, and watches what they do. It decides nothing for them.
 import ./network { Network }
 import ./node { Effect, KeptSave, Node }
-import ./protocol { Packet, Reason, Round }
+import ./protocol { Packet, Reason, Round, SpareCount }
 import ./worker { Message, Policy, Receipt }
 
 // Something that starts a round, at a number of ticks into an incident.
 pub data Trigger { worker: Size, cause: Cause, tick: u32 }
-pub type Cause = crash | tidy
+pub type Cause = crash | tidy | prune(SpareCount)
 
 pub type Step = sent(Text) | received(Text) | saved(Text)
 
@@ -94,6 +94,7 @@ pub fn Cluster.run_incident(edit self, triggers: [Trigger]) -> Incident {
     effects = match trigger.cause {
       :crash => @nodes[trigger.worker].restart()
       :tidy => @nodes[trigger.worker].start_round()
+      :prune(count) => @nodes[trigger.worker].prune(count)
     }
 
     @carry_out(now, trigger.worker, effects, edit incident)

@@ -1,11 +1,13 @@
 // Reads a script. Every mistake is found here, before anything runs.
 import ./cluster { Cause, Trigger }
+import ./protocol { SpareCount }
 import ./worker
 
 pub type Action =
   | send(from: Size, message: Text, to: Size)
   | receive(to: Size, message: Text)
   | save(owner: Size, name: Text)
+  | prune(owner: Size, count: SpareCount)
   | incident(List<Trigger>)
 
 pub data Statement { line_number: Int, text: Text, action: Action }
@@ -76,6 +78,7 @@ fn Parser.action(edit self, line: Str) -> Action {
       [from, "sends", message, "to", to] => return @send(@id(from), message, @id(to))
       [to, "receives", message] => return @receive(to, message)
       [owner, "saves", name] => return @save(owner, name)
+      [owner, "prunes", "to", count] => return :prune(@id(owner), @spare_count(count))
       else => {}
     }
   }
@@ -106,6 +109,11 @@ fn Parser.save(edit self, owner: Str, name: Str) -> Action {
   :save(id, name)
 }
 
+fn Parser.spare_count(self, digits: Str) -> SpareCount {
+  if digits.to_u64() is some(number) and SpareCount.of(number) is some(count) { return count }
+  fail @mistake("'prunes to' takes a number of saves from 1 to {u32.max_value()}")
+}
+
 fn Parser.trigger(self, text: Str) -> Trigger {
   words = text.words().list()
   cause: Cause = match words {
@@ -118,7 +126,7 @@ fn Parser.trigger(self, text: Str) -> Trigger {
   Trigger { worker: @id(words[0]), cause, tick }
 }
 
-const unknown_statement = "expected 'A sends M to B', 'B receives M' or 'A saves S', or else a list of 'A crashes [after N]' and 'A tidies [after N]'"
+const unknown_statement = "expected 'A sends M to B', 'B receives M', 'A saves S' or 'A prunes to N', or else a list of 'A crashes [after N]' and 'A tidies [after N]'"
 
 fn Parser.ticks(self, digits: Str) -> u32 {
   if digits.to_u64() is some(number) and u32.of(number) is some(ticks) { return ticks }

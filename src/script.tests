@@ -59,3 +59,26 @@ test "other mistakes" {
   expect complaint("workers a\u{1b}") == "1: this has a control character"
   expect complaint([0xff]) == "1: this isn't UTF-8"
 }
+
+test "a prune takes a number from 1 to 4294967295, and stands alone" {
+  expect actions("ann prunes to 1\nbob prunes to 4294967295")
+    == [:prune(0, 1), :prune(1, 4_294_967_295)]
+  for count in ["0", "-1", "+1", "1.0", "two", "4294967296", "18446744073709551617"] {
+    expect complaint("workers a\na prunes to {count}")
+      == "2: 'prunes to' takes a number of saves from 1 to 4294967295"
+  }
+
+  for line in [
+    "a prunes",
+    "a prunes to",
+    "a prunes 1",
+    "a prunes to 1 after 2",
+    "a prunes to 1,",
+    "a tidies, a prunes to 1",
+  ] {
+    expect complaint("workers a\n{line}") == "2: {unknown_statement}"
+  }
+
+  expect unknown_statement.contains("'A prunes to N'")
+  expect complaint("workers a\nb prunes to 1") == "2: there's no worker called b"
+}

@@ -1,7 +1,8 @@
 // Runs a script on a cluster, and explains what happens.
 import ./cluster { Cluster, Delivery, Event, Fate, Incident, Step, Trigger }
 import ./network { Network }
-import ./protocol { Reason }
+import ./node { KeptSave }
+import ./protocol { Reason, SpareCount }
 import ./script { Action, Script }
 import ./worker { Policy }
 
@@ -45,6 +46,7 @@ fn Story.perform(edit self, edit nodes: Cluster, action: Action) {
     :send(from, message, to) => nodes.send(from, message, to)
     :receive(to, message) => @deliver(edit nodes, to, message)
     :save(owner, name) => @save(edit nodes, owner, name)
+    :prune(owner, count) => @prune(edit nodes, owner, count)
     :incident(triggers) => {
       incident = nodes.run_incident(triggers)
       for event in incident.events { @explain_event(event) }
@@ -61,6 +63,19 @@ fn Story.save(edit self, edit nodes: Cluster, owner: Size, name: Str) {
   } else {
     @tallies[owner].saved += 1
   }
+}
+
+fn Story.prune(edit self, edit nodes: Cluster, owner: Size, count: SpareCount) {
+  incident = nodes.run_incident([Trigger { worker: owner, cause: :prune(count), tick: 0 }])
+  for event in incident.events { @explain_event(event) }
+  fate = incident.fates[owner]
+  if fate.discarded.is_empty() {
+    @say("{@names[owner]} has nothing to prune.")
+  } else {
+    @say("{@names[owner]} prunes {fate.discarded.join(", ")}.")
+  }
+
+  @explain_kept(owner, fate.kept)
 }
 
 fn Story.deliver(edit self, edit nodes: Cluster, to: Size, message: Str) {
@@ -143,11 +158,14 @@ fn Story.explain_saves(edit self, incident: Incident, lists_kept: Bool) {
       @say("{@names[id]} discards {fate.discarded.join(", ")}, which no recovery can need.")
     }
 
-    if not lists_kept { continue }
-    for save in fate.kept {
-      culprits = save.needed_for.map(crashed => @names[crashed])
-      @say("{@names[id]} keeps {save.name}, in case {culprits.join(" or ")} crashes.")
-    }
+    if lists_kept { @explain_kept(id, fate.kept) }
+  }
+}
+
+fn Story.explain_kept(edit self, owner: Size, saves: [KeptSave]) {
+  for save in saves {
+    culprits = save.needed_for.map(crashed => @names[crashed])
+    @say("{@names[owner]} keeps {save.name}, in case {culprits.join(" or ")} crashes.")
   }
 }
 

@@ -60,6 +60,38 @@ test "tidying says why each save is kept" {
     ]
 }
 
+test "a prune keeps an older save that a crash could need, says why, and takes it once it's safe" {
+  lines: List<Str> = [
+    "bob sends m1 to ann",
+    "ann receives m1",
+    "ann saves a1",
+    "ann saves a2",
+    "ann prunes to 1",
+  ]
+  why = "ann keeps start, in case bob crashes."
+  expect last_reply(lines) == ["ann prunes a1.", why]
+  expect last_reply(lines + ["ann prunes to 1"]) == ["ann has nothing to prune.", why]
+  expect last_reply(lines + ["bob saves b1", "ann prunes to 1"]) == ["ann prunes start."]
+  expect last_reply(lines + ["bob crashes"]) == [
+    "bob restarts on another machine, from start.",
+    "bob traces the dependencies:",
+    "ann can't use a2: it remembers m1, which bob sent after start.",
+    "ann goes back to start, and undoes: received m1, saved a1, saved a2.",
+    "bob goes back to start, and undoes: sent m1.",
+  ]
+}
+
+test "a prune resends nothing, and a message in flight stays good" {
+  expect last_reply(["ann sends m to bob", "ann saves a1", "ann prunes to 1", "bob receives m"])
+    .is_empty()
+}
+
+test "a prune's round is shown with the other packets" {
+  text =
+    tell(script.parse("workers ann bob\nann saves a1\nann prunes to 1"), Network.new(1, 0), true)
+  expect text.contains("3: ann prunes to 1\n    [tick 0, ann's round 1] ann -> ann: pause\n")
+}
+
 // Three workers, whose crashes and tidies often overlap.
 fn random_script(seed: Int) -> Script {
   var rng = random.new(seed), lines: List<Text> = ["workers w0 w1 w2"], arrivals = List<Text>()
