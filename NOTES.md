@@ -76,4 +76,5 @@ Rules 1 to 6, 9 and 10 hold under every policy.
 - Pruning changes no level and no total, and doesn't cancel a skip that's due.
 - N is from 1 to 4294967295. The line takes no `after`, and can't be part of a list.
 - To learn which saves are needed, ann leads a round, which `--packets` shows and `--loss` applies to.
-  If ann holds no more than N saves, it sends nothing.
+  If ann holds no more than N saves, it sends nothing. The round doesn't change which packets of
+  later lines are lost or late.

@@ -83,6 +83,15 @@ pub fn Cluster.deliver(edit self, name: Str, line_number: Int) -> Delivery {
 
 pub fn Cluster.is_abandoned(self, name: Str) -> Bool { @abandoned.has(name) }
 
+// The network's luck is put back afterward, so that with the same seed, later recoveries go just as
+// they would have without this prune. It holds no packets before an incident or after one.
+pub fn Cluster.prune(edit self, owner: Size, count: SpareCount) -> Incident {
+  undisturbed = @network
+  incident = @run_incident([Trigger { worker: owner, cause: :prune(count), tick: 0 }])
+  @network = undisturbed
+  incident
+}
+
 // Fires each trigger at its tick, and runs until the nodes are at work and the network is quiet.
 pub fn Cluster.run_incident(edit self, triggers: [Trigger]) -> Incident {
   incarnations = @nodes.map(each => each.worker.incarnation)

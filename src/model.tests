@@ -10,8 +10,14 @@ import ./worker { Message, Policy }
 type WorkerCount = Int where 1 <= it <= 5
 type Id = Int where 0 <= it <= 4  // In a smaller cluster, this wraps around.
 type Loss = Int where 0 <= it <= 60
+type Spares = u32 where 1 <= it <= 3
 
-type Action = send(from: Id, to: Id) | save(Id) | deliver(which: u8) | incident(Upset, List<Upset>)
+type Action =
+  | send(from: Id, to: Id)
+  | save(Id)
+  | prune(Id, Spares)
+  | deliver(which: u8)
+  | incident(Upset, List<Upset>)
 
 data Upset { worker: Id, is_crash: Bool, tick: u8 }
 
@@ -239,6 +245,31 @@ fn check_incident(edit real: Cluster, edit model: Model, upsets: [Upset], sent: 
   }
 }
 
+// Just the older saves that no set of crashes needs go, and nothing else about any worker changes.
+fn check_prune(edit real: Cluster, model: Model, owner: Size, spares: Spares) {
+  before = real.nodes.map(each => each.worker)
+  held = before[owner].saves.map(save => save.name)
+  older = held[..max(held.size - spares, 0)]
+  (needed, culprits) = (model.needed_saves()[owner], model.culprits()[owner])
+  fates = real.prune(owner, spares).fates
+  var expected = List.filled(before.size, Fate {})
+  for name in older {
+    if needed.has(name) {
+      expected[owner].kept.push(node.KeptSave { name, needed_for: culprits[name] })
+    } else {
+      expected[owner].discarded.push(name)
+    }
+  }
+
+  expect fates == expected
+  for id, was in before {
+    now = real.nodes[id].worker
+    expect now.saves == was.saves.filter(save => not expected[id].discarded.has(save.name))
+    expect (now.present, now.level, now.stand_in, now.incarnation)
+      == (was.present, was.level, was.stand_in, was.incarnation)
+  }
+}
+
 // The nodes' own memories, and not just the observer's notes, have to match.
 fn check_memories(real: Cluster, model: Model, sent: [Sent]) {
   for from in 0..model.pasts.size {
@@ -278,6 +309,7 @@ fn check_against_model(
         id = owner % count
         expect real.save(id, "s{at}") == model.save(id, "s{at}")
       }
+      :prune(owner, spares) => check_prune(edit real, model, owner % count, spares)
       :deliver(which) => {
         if sent.is_empty() { continue }
         Sent { name, from, to } = sent[sent.size - 1 - Int(which) % sent.size]
@@ -323,6 +355,10 @@ fn check_long_script(policy: Policy, count: WorkerCount, seed: Int) {
         :incident(random_upset(edit rng, count), others)
       }
     })
+
+    if rng.chance(0.04) {
+      actions.push(:prune(rng.below(count), Spares(1 + rng.below(3))))
+    }
   }
 
   check_against_model(policy, count, actions, seed, 20)
@@ -407,6 +443,7 @@ fn Scramble.take_turn(edit self, edit rng: random.Rng, name: Str) {
     19..=26 if is_working => { expect @nodes[id].save(name) == @model.save(id, name) }
     27..=59 if @messages.size > 0 => @deliver_message(@recent(edit rng, @messages.size))
     60..=79 => for _ in 0..6 { @act(id, false, (edit each) => each.tick()) }
+    80 => @act(id, false, (edit each) => each.prune(Spares(1 + rng.below(2))))
     else => if @packets.size > 0 { @deliver_packet(@recent(edit rng, @packets.size)) }
   }
 }

@@ -66,7 +66,7 @@ fn Story.save(edit self, edit nodes: Cluster, owner: Size, name: Str) {
 }
 
 fn Story.prune(edit self, edit nodes: Cluster, owner: Size, count: SpareCount) {
-  incident = nodes.run_incident([Trigger { worker: owner, cause: :prune(count), tick: 0 }])
+  incident = nodes.prune(owner, count)
   for event in incident.events { @explain_event(event) }
   fate = incident.fates[owner]
   if fate.discarded.is_empty() {

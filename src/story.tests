@@ -157,3 +157,36 @@ test "the totals add up what was explained, and change nothing before them" (see
   expect tell(plot, Network.new(seed, 20), false, true, policy)
     == "{text}In all: {recount(text, "w")}{shares.join("")}"
 }
+
+// All that's said, apart from the prunes, and the discards and reasons that name the saves held.
+fn outcomes(plot: Script, policy: Policy, seed: Int) -> List<Text> {
+  marks = [" discards ", " can't ", " traces "]
+  var found = List<Text>(), is_prune = false
+  text = tell(plot, Network.new(seed, 20), false, true, policy)
+  for line in text.lines() {
+    if not line.starts_with(" ") { is_prune = line.contains("prunes") }
+    if not is_prune and not marks.any(mark => line.contains(mark)) { found.push(line) }
+  }
+
+  found
+}
+
+fn check_pruning_is_harmless(seed: Int, policy: Policy) {
+  plot = random_script(seed)
+  var rng = random.new(seed), pruning = Script { ..plot, statements: [] }
+  for statement in plot.statements {
+    prune = script.Statement { ..statement, text: "prunes", action: :prune(rng.below(3), 1) }
+    pruning.statements += [statement, prune]
+  }
+
+  expect outcomes(pruning, policy, seed) == outcomes(plot, policy, seed)
+}
+
+test "pruning after every line changes no rollback, resend, skip or total" (seed: Int) {
+  set_time_limit(120s)
+  check_pruning_is_harmless(seed, each(Policy.all))
+}
+
+test "a prune doesn't change how later crashes overlap, and so how many copies they resend" {
+  check_pruning_is_harmless(22, :free)
+}
