@@ -120,7 +120,7 @@ spec fn is_explained(limit: [Size], line: [Size], steps: [Dependency]) -> Bool {
     }
 }
 
-spec fn latest_line(histories: [History]) -> [Size] {
+pub spec fn latest_line(histories: [History]) -> [Size] {
   histories.map(history => max(history.states.size - 1, 0))
 }
 

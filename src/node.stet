@@ -90,6 +90,25 @@ pub spec fn has_carried_out(before: Worker, round: Round, order: Order, after: W
     )
 }
 
+// A pruning round takes none of its leader's newest saves, and no save of any other worker. Any
+// other round spares nothing. `left` is all the worker's saves, unless a crash has undone some.
+pub proof fn pruning_spares_the_rest(before: Worker, round: Round, order: Order, after: Worker) {
+  require has_carried_out(before, round, order, after)
+
+  spec left = before.saves.first_items(order.position + 1)
+  claim if round.prunes_to == 0 {
+    identical(after.saves, saves_at(left, order.fallbacks, left.size))
+  } else if before.id == round.leader {
+    identical(after.saves.last_items(round.prunes_to), left.last_items(round.prunes_to))
+      and identical(
+        after.saves,
+        saves_at(left, order.fallbacks, max(left.size - round.prunes_to, 0)),
+      )
+  } else {
+    identical(after.saves, left)
+  }
+}
+
 // The worker knows the briefing's incarnations. If they're new to it, it resends what's in flight.
 pub spec fn has_resumed(
   before: Worker,
@@ -154,7 +173,7 @@ pub fn Node.receive(edit self, message: Message, line_number: Int) -> Receipt? {
 pub fn Node.restart(edit self) -> List<Effect> {
   claim @round > old @round and @phase is :paused and @vouches_for_all(result)
   claim @leader is some(leading) and leading.is_starting(@worker.present.sent.size)
-  claim identical(@worker.saves, old @worker.saves)
+  claim identical(@worker.saves, old @worker.saves) and @round.prunes_to == 0
   claim @worker.saves.last() is some(newest) and identical(@worker.present, newest.state)
 
   @worker.restart()
@@ -167,6 +186,7 @@ pub fn Node.start_round(edit self, prunes_to: u32 = 0) -> List<Effect> {
   claim @round > old @round and @phase is :paused and @vouches_for_all(result)
   claim @leader is some(leading) and leading.is_starting(@worker.present.sent.size)
   claim identical(@worker, old @worker)
+  claim @round.leader == @worker.id and @round.prunes_to == prunes_to
 
   @join(Round { number: @round.number + 1, leader: @worker.id, prunes_to })
   @leader = Leader.new(@worker.present.sent.size)
@@ -175,6 +195,13 @@ pub fn Node.start_round(edit self, prunes_to: u32 = 0) -> List<Effect> {
 
 // A node can't tell by itself which of its older saves a recovery could need, so it leads a round.
 pub fn Node.prune(edit self, count: SpareCount) -> List<Effect> {
+  claim identical(@worker, old @worker) and @vouches_for_all(result)
+  claim if @worker.saves.size <= count {
+    identical(self, old self) and result.is_empty()
+  } else {
+    @round > old @round and @round.leader == @worker.id and @round.prunes_to == count
+  }
+
   if @worker.saves.size <= count { [] } else { @start_round(count) }
 }
 

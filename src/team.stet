@@ -6,6 +6,7 @@ import ./line {
   History, Line, Plan, Survey, is_compatible, is_kept_version, is_no_later, is_plan,
   kept_saves_will_do, only_grows,
 }
+import ./protocol { Round }
 import ./state { State }
 import ./worker { Message, Policy, Receipt, Worker }
 
@@ -44,8 +45,9 @@ pub fn Team.deliver(edit self, message: Message, line_number: Int) {
 }
 
 // Restarts those that have crashed, and has every worker carry out its part of the plan. Returns
-// the position in its saves that each went to, where one past the last means unsaved work.
-pub fn Team.recover(edit self, has_crashed: [Bool]) -> Line {
+// the position in its saves that each went to, where one past the last means unsaved work. The
+// round says whether this is a prune, and whose.
+pub fn Team.recover(edit self, has_crashed: [Bool], round: Round) -> Line {
   require has_crashed.size == @workers.size
   spec before = old @workers
   claim result.size == before.size and @workers.size == before.size
@@ -75,7 +77,12 @@ pub fn Team.recover(edit self, has_crashed: [Bool]) -> Line {
   proof going_back_keeps_cuts(@workers, restored, histories, plan)
   incarnations = restored.map(each => each.incarnation)
   resumed = List.filled_by(restored.size, id => {
-    discard_and_resume(restored[id], plan.fallbacks.map(fallback => fallback[id]), incarnations)
+    discard_and_resume(
+      restored[id],
+      plan.fallbacks.map(fallback => fallback[id]),
+      round,
+      incarnations,
+    )
   })
 
   prove every id, each in resumed { has_kept_fallbacks(restored[id], plan, id, each) }
@@ -106,12 +113,12 @@ fn restore(before: Worker, position: Size) -> Worker {
   after
 }
 
-fn discard_and_resume(before: Worker, kept: [Size], incarnations: [Size]) -> Worker {
+fn discard_and_resume(before: Worker, kept: [Size], round: Round, incarnations: [Size]) -> Worker {
   claim has_only_discarded(before, result) and result.policy == before.policy
   claim every position in kept { has_kept(before, position, result) }
 
   var after = copy before
-  _ = after.keep_only(kept, after.saves.size)
+  _ = after.keep_only(kept, round.first_spare(after.id, after.saves.size))
   _ = after.resume(incarnations, [])
   after
 }

@@ -350,15 +350,21 @@ pub spec fn saves_at(saves: [Save], positions: [Size], first_spare: Int) -> [Sav
     identical(result.last(), saves.last())
   }
 
+  claim if 0 <= first_spare <= saves.size {
+    identical(result.last_items(saves.size - first_spare), saves[first_spare..])
+  }
+
+  claim if first_spare <= 0 { identical(result, saves) }
+
   last = saves.last() else return []
   earlier = saves_at(saves[..saves.size - 1], positions, first_spare)
-  if saves.size > first_spare or positions.has(saves.size - 1) { earlier + [last] } else { earlier }
+  if positions.has(saves.size - 1) or saves.size > first_spare { earlier + [last] } else { earlier }
 }
 
 pub spec fn names_not_at(saves: [Save], positions: [Size], first_spare: Int) -> [Text] {
   last = saves.last() else return []
   earlier = names_not_at(saves[..saves.size - 1], positions, first_spare)
-  if saves.size > first_spare or positions.has(saves.size - 1) {
+  if positions.has(saves.size - 1) or saves.size > first_spare {
     earlier
   } else {
     earlier + [last.name]

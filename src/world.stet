@@ -4,9 +4,9 @@
 // any number of times, or never. Any node may crash or begin a round at any moment, and may work
 // whenever it isn't in one. Each of those is a method, and World's claims hold after all of them.
 import ./leader { Leader }
-import ./line { History, Plan, is_plan }
-import ./node { Effect, Node, has_carried_out }
-import ./protocol { Order, Packet, Reply, Request, Round, is_part_of }
+import ./line { History, Plan, is_compatible, is_no_later, is_plan, latest_line }
+import ./node { Effect, Node, has_carried_out, pruning_spares_the_rest }
+import ./protocol { Order, Packet, Reply, Request, Round, SpareCount, is_part_of }
 import ./worker { Message, Policy, Receipt, Worker }
 
 part proofs/world, proofs/orders
@@ -113,6 +113,43 @@ spec fn has_restored(each: Node, endings: Endings, round: Round, incarnation: Si
     }
 }
 
+// If all the nodes were at work, and each then paused just as it was, the round undoes nothing.
+// That's how a prune goes, since nobody crashes during one.
+pub proof fn only_a_crash_undoes_work(earlier: World, later: World, id: Size) {
+  require id < later.nodes.size, earlier.nodes.size == later.nodes.size
+  require later.nodes[id].phase is :restored
+
+  spec round = later.nodes[id].round
+
+  require every other, each in earlier.nodes {
+    each.phase is :working
+      and later.pauses.get((round, other)) is some(paused)
+      and identical(paused, each.worker)
+  }
+
+  spec (before, after) = (earlier.nodes[id].worker, later.nodes[id].worker)
+  claim identical(after.present, before.present)
+  claim if round.prunes_to > 0 {
+    identical(after.saves.last_items(round.prunes_to), before.saves.last_items(round.prunes_to))
+      and (id == round.leader or identical(after.saves, before.saves))
+  }
+
+  prove every order: Order {
+    if is_ordered(later.pauses, later.nodes.size, round, id, order)
+        and has_carried_out(before, round, order, after) {
+      identical(after.present, before.present)
+        and (round.prunes_to == 0
+          or identical(
+            after.saves.last_items(round.prunes_to),
+            before.saves.last_items(round.prunes_to),
+          ) and (id == round.leader or identical(after.saves, before.saves)))
+    }
+  } by {
+    order_is_to_stay(earlier, later.pauses, round, id, order)
+    pruning_spares_the_rest(before, round, order, after)
+  }
+}
+
 pub fn World.new(worker_count: Size, policy: Policy = :free) -> World {
   World { nodes: List.filled_by(worker_count, id => Node.new(id, worker_count, policy)) }
 }
@@ -138,6 +175,12 @@ pub fn World.crash(edit self, id: Size) {
 pub fn World.tidy(edit self, id: Size) {
   var after = copy @nodes[id]
   effects = after.start_round()
+  @record(id, after, effects)
+}
+
+pub fn World.prune(edit self, id: Size, count: SpareCount) {
+  var after = copy @nodes[id]
+  effects = after.prune(count)
   @record(id, after, effects)
 }
 

@@ -43,3 +43,15 @@ test "an old round's briefing doesn't put a node back to work" {
   world.finish(old_count)
   expect world.nodes.all(each => each.is_idle() and each.worker.known_incarnations == [0, 1])
 }
+
+test "a prune that overtakes a crash's round finishes that recovery" {
+  var world = World.new(2)
+  for name in ["b1", "b2"] { world.save(1, name) }
+  world.send(0, "m1", 1)
+  expect world.deliver_message(0) == :accepted
+  world.crash(0)
+  world.prune(1, 2)
+  world.finish(0)
+  expect world.nodes.all(each => each.is_idle() and each.worker.present.steps == 0)
+  expect world.nodes[1].worker.saves.map(save => save.name) == ["b1", "b2"]
+}

@@ -184,3 +184,32 @@ proof fn has_one_survey(
   require are_real(pauses, count, round, one), are_real(pauses, count, round, other)
   claim identical(one, other)
 }
+
+// Nodes that are all at work are compatible as they are, so that's the recovery line.
+proof fn order_is_to_stay(world: World, pauses: Pauses, round: Round, id: Size, order: Order) {
+  require id < world.nodes.size, is_ordered(pauses, world.nodes.size, round, id, order)
+  require every other, each in world.nodes {
+    each.phase is :working
+      and pauses.get((round, other)) is some(paused)
+      and identical(paused, each.worker)
+  }
+
+  spec before = world.nodes[id].worker
+  claim order.position >= before.saves.size - 1
+    and identical(before.state_at(order.position), before.present)
+
+  prove every histories: List<History> {
+    every plan: Plan {
+      if are_real(pauses, world.nodes.size, round, histories) and is_plan(histories, plan) {
+        plan.line[id] == histories[id].states.size - 1
+      }
+    }
+  } by {
+    prove every other, each in world.nodes {
+      identical(histories[other].states[latest_line(histories)[other]], each.worker.present)
+    }
+
+    prove is_compatible(histories, latest_line(histories))
+    prove is_no_later(latest_line(histories), plan.line)
+  }
+}
