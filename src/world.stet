@@ -5,7 +5,7 @@
 // whenever it isn't in one. Each of those is a method, and World's claims hold after all of them.
 import ./leader { Leader }
 import ./line { History, Plan, is_compatible, is_no_later, is_plan, latest_line }
-import ./node { Effect, Node, has_carried_out, pruning_spares_the_rest }
+import ./node { Effect, Node, has_carried_out }
 import ./protocol { Order, Packet, Reply, Request, Round, SpareCount, is_part_of }
 import ./worker { Message, Policy, Receipt, Worker }
 
@@ -146,7 +146,6 @@ pub proof fn only_a_crash_undoes_work(earlier: World, later: World, id: Size) {
     }
   } by {
     order_is_to_stay(earlier, later.pauses, round, id, order)
-    pruning_spares_the_rest(before, round, order, after)
   }
 }
 

@@ -210,6 +210,8 @@ proof fn order_is_to_stay(world: World, pauses: Pauses, round: Round, id: Size, 
     }
 
     prove is_compatible(histories, latest_line(histories))
+
+    // The plan's line is the latest compatible one, so it's no earlier.
     prove is_no_later(latest_line(histories), plan.line)
   }
 }
