@@ -1,4 +1,5 @@
 import random
+import ./protocol { Round }
 import ./state { Inbox }
 import ./worker { Policy, Worker }
 
@@ -75,7 +76,7 @@ fn places_in(kept: Worker, all: Worker) -> List<Size> {
 }
 
 // Recovers both clusters, though only the first discards.
-fn recover_both(edit kept: List<Worker>, edit all: List<Worker>) -> Recovery {
+fn recover_both(edit kept: List<Worker>, edit all: List<Worker>, round: Round) -> Recovery {
   recovery = Recovery {
     all: all.map(each => each.history()),
     kept: kept.map(each => each.history()),
@@ -89,7 +90,7 @@ fn recover_both(edit kept: List<Worker>, edit all: List<Worker>) -> Recovery {
     kept[id].go_to(recovery.real.line[id])
     _ = kept[id].keep_only(
       recovery.real.fallbacks.map(fallback => fallback[id]),
-      kept[id].saves.size,
+      round.first_spare(id, kept[id].saves.size),
     )
     expect kept[id].present == all[id].present
   }
@@ -123,13 +124,23 @@ fn random_run(policy: Policy, count: WorkerCount, seed: Int) -> List<Recovery> {
       }
     }
 
+    if rng.chance(0.3) {
+      prune = Round {
+        number: 2 * round,
+        leader: rng.below(count),
+        prunes_to: u32(1 + rng.below(2)),
+      }
+
+      recoveries.push(recover_both(edit kept, edit all, prune))
+    }
+
     for id in 0..count {
       if not rng.chance(0.3) { continue }
       all[id].restart()
       kept[id].restart()
     }
 
-    recoveries.push(recover_both(edit kept, edit all))
+    recoveries.push(recover_both(edit kept, edit all, Round { number: 2 * round + 1, leader: 0 }))
   }
 
   recoveries
@@ -139,7 +150,8 @@ test "real workers' recoveries are what the proof about discarding supposes" {
   (policy, count) = (each(Policy.all), each(1..=4))
   var discarded = 0
   for seed in 0..20 {
-    last = random_run(policy, count, seed)[4]
+    recoveries = random_run(policy, count, seed)
+    last = recoveries[recoveries.size - 1]
     discarded += last.all.sum(each => each.save_count) - last.kept.sum(each => each.save_count)
   }
 

@@ -26,6 +26,25 @@ expect_lines 1 '^In all: saved 40000, forced 39999, skipped 0, undone 2\.$'
 "$PROGRAM" domino --policy lean --totals > out
 expect_lines 1 '^In all: saved 20000, forced 20000, skipped 20000, undone 2\.$'
 
+# Pruning just before that crash takes all but the newest saves and the two that it needs.
+{ sed '$d' domino; printf 'ann prunes to 10000\nbob prunes to 1\nann crashes\n'; } > pruned
+"$PROGRAM" pruned > out
+expect_lines 1 '^    ann prunes a1, a2, .*, a10000\.$'
+expect_lines 1 '^    bob prunes b1, b2, .*, b19999\.$'
+expect_lines 10001 " can't use "
+expect_lines 2 ' goes back to start,'
+
+# Two workers prune after each of 20,000 saves.
+awk 'BEGIN {
+  print "workers ann bob"
+  for (i = 1; i <= 10000; i++) {
+    print "ann sends m" i " to bob\nann saves a" i "\nann prunes to 2"
+    print "bob receives m" i "\nbob saves b" i "\nbob prunes to 2"
+  }
+}' | "$PROGRAM" > out
+expect_lines 2 ' has nothing to prune'
+expect_lines 19998 '^    ... prunes [a-z0-9]*\.$'
+
 # Eight workers in a ring swap messages for 200 steps, and each saves at its own tenth step.
 awk 'BEGIN {
   print "workers w0 w1 w2 w3 w4 w5 w6 w7"
