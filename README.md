@@ -77,6 +77,23 @@ well for one more. NOTES.md has the rules in full.
 Lines end in LF or CRLF, and a lone CR counts as a space. `#` begins a comment. Every script
 ends with a tidy.
 
+## Pruning
+
+`ann prunes to 1` clears out only ann's saves, under any policy. It keeps the newest, counting `start`
+and forced saves, and acts once. **An older save stays if a recovery could need it,** so a worker may
+be left with more than it asked for. Here ann has received a message that bob hasn't saved yet:
+
+    6: ann prunes to 1
+        ann prunes a1.
+        ann keeps start, in case bob crashes.
+
+Once bob saves, another prune takes `start`. If none goes, it prints `ann has nothing to prune.`
+
+To learn which saves are needed, ann leads a round, which `--packets` shows. Like a tidy, that takes
+time for each save that any worker holds. So frequent prunes slow down if another worker's saves are
+left to pile up: 5,000 prunes beside 5,000 saves take about 3 seconds, and twice as many of each take
+four times as long.
+
 ## How it works
 
 The restarted node leads a round in which everyone pauses and reports its saves, then restores, and
@@ -91,9 +108,13 @@ The proofs hold for any number of workers, and under each policy unless they nam
 calls that return, so none says that a recovery finishes.
 
 **Proved of all the nodes together** (src/world.stet), whatever the network loses, repeats or delays,
-and however work, crashes and rounds overlap:
+and however work, crashes, prunes and rounds overlap:
 - A node that restores goes to its state on the latest compatible line through everyone's real
-  saves and unsaved work, as they were when each paused. It keeps just the saves that the plan keeps.
+  saves and unsaved work, as they were when each paused. It keeps just the saves that the plan keeps,
+  except in a prune's round. There the pruning worker also keeps its newest N, and the others keep all
+  that no crash has undone.
+- If all the nodes are at work, and each then pauses just as it is, the round undoes nobody's work. If
+  it's a prune's, it takes none of the pruning worker's newest N saves, and no other worker's.
 - Among the nodes that have restored in a round, and so whenever all are at work, nobody remembers
   a message that its sender hasn't sent. Here a message is known by its number.
 - A node is only at work once everyone has restored in its round, and it knows their incarnations.
@@ -104,7 +125,7 @@ and however work, crashes and rounds overlap:
 This proof runs the real nodes, but on a network of its own. That the command's network and cluster
 pass packets and messages on unchanged is only tested.
 
-**Proved of `forced` and `lean`** (src/team.stet), after any work, rollbacks and discards:
+**Proved of `forced` and `lean`** (src/team.stet), after any work, rollbacks, discards and prunes:
 - Of the workers that crash together, at least one goes back to its newest save and no further. So
   one that crashes alone does.
 - No worker discards the newest save that a rollback has left it.
@@ -140,12 +161,12 @@ that still stand arrive. That it also holds when a crash cuts a round short is o
   save's level, and cancels a skip.
 
 **Only tested:** that recovery finishes; that every message which still stands can arrive in the end,
-through overlapping rounds; what the command says was forced, skipped, undone, resent, kept or
-discarded; the totals; that the network never changes them, or which saves are forced or skipped; and
-reading options and scripts and wording the explanation. Under each policy, clusters of one to five
-nodes are compared with a model that never discards a save and tries every combination, under lost,
-repeated and late packets and overlapping crashes. That comparison also checks each reason's message
-and saves (src/model.tests).
+through overlapping rounds; that a prune resends nothing, and changes no level or skip; what the
+command says was forced, skipped, undone, resent, kept, discarded or pruned; the totals; that the
+network never changes them, or which saves are forced or skipped; and reading options and scripts and
+wording the explanation. Under each policy, clusters of one to five nodes are compared with a model
+that never discards a save and tries every combination, under lost, repeated and late packets and
+overlapping crashes. That comparison also checks each reason's message and saves (src/model.tests).
 Memory is tested on long scripts with many overdue messages, and time on clusters of 400 workers
 (src/cost.tests).
 
