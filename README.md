@@ -105,70 +105,73 @@ out to cover every later set of crashes (src/fallbacks.stet). Each rollback star
 ## What's proved, and what's tested
 
 The proofs hold for any number of workers, and under each policy unless they name some. They're about
-calls that return, so none says that a recovery finishes.
+the nodes' rules. None says that a recovery finishes, or covers the command that drives the nodes and
+prints what they did.
+
+A *round* is one recovery, tidy or prune, and its *plan* says where each worker goes and which saves
+it keeps. States are *compatible* if nobody in them remembers a message that its sender hasn't sent.
 
 **Proved of all the nodes together** (src/world.stet), whatever the network loses, repeats or delays,
-and however work, crashes, prunes and rounds overlap:
-- A node that restores goes to its state on the latest compatible line through everyone's real
-  saves and unsaved work, as they were when each paused. It keeps just the saves that the plan keeps,
-  except in a prune's round. There the pruning worker also keeps its newest N, and the others keep all
-  that no crash has undone.
-- If all the nodes are at work, and each then pauses just as it is, the round undoes nobody's work. If
-  it's a prune's, it takes none of the pruning worker's newest N saves, and no other worker's.
-- Among the nodes that have restored in a round, and so whenever all are at work, nobody remembers
-  a message that its sender hasn't sent. Here a message is known by its number.
-- A node is only at work once everyone has restored in its round, and it knows their incarnations.
-- A message from abandoned work is ignored, once the round that abandoned it has reached the
-  receiver. A node at work in the sender's round accepts a message just if it's new, and is from
-  the sender's present incarnation.
-
-This proof runs the real nodes, but on a network of its own. That the command's network and cluster
-pass packets and messages on unchanged is only tested.
-
-**Proved of `forced` and `lean`** (src/team.stet), after any work, rollbacks, discards and prunes:
-- Of the workers that crash together, at least one goes back to its newest save and no further. So
-  one that crashes alone does.
-- No worker discards the newest save that a rollback has left it.
-
-This proof runs the real workers and plans, but each recovery happens all at once, and only messages
-that still stand arrive. That it also holds when a crash cuts a round short is only tested.
+and however work, crashes and rounds overlap:
+- Among the workers that have restored in a round, and so whenever all are at work, nobody remembers a
+  message that its sender hasn't sent. The proof knows a message by its number, which a sender uses
+  again after a rollback. That the same holds of the messages' names is only tested.
+- Nobody rolls back further than it has to. Each goes to the latest compatible state, among the saves
+  and unsaved work that everyone held when they paused.
+- A message from abandoned work is ignored, once the round that abandoned it has reached the receiver.
+- Between rounds, a worker accepts a message just if it doesn't have it yet, and the sender hasn't
+  rolled back since it sent that copy.
+- Nobody goes back to work until each of the others has restored, or has joined a later round.
+- A recovery or a tidy leaves each worker just the saves that the plan keeps. A prune also leaves the
+  pruning worker its newest N, and discards no other worker's.
+- A tidy or a prune undoes nobody's work, if it begins with everyone at work, and nobody crashes or
+  does more work before it pauses.
 
 **Proved of a plan** (src/line.stet, src/fallbacks.stet, src/discards.stet):
-- Its states are compatible, no compatible choice is later for any worker, and a plan is found
-  whenever the saves include a compatible set.
-- Every state that it makes a worker give up has a reason. Each reason is a real dependency, and
-  rests only on the reasons before it.
-- It keeps just the saves that some single crash would lead back to, and the next recovery needs no
-  other, whatever the workers do and whichever of them crash.
-- Through any number of recoveries, a cluster that discards makes the same plans as one that never
-  does. This supposes that each plan is carried out, and that the workers then only add to their
-  histories or lose unsaved work. That real runs fit this is only tested, and so is discarding in
-  a round that a crash cuts short.
+- One is found whenever the saves include a compatible set.
+- Each step back has a true reason, and the reasons never go in a circle.
+- It keeps just the saves that some single crash would lead back to. The next recovery needs none of
+  the others, whatever the workers do and whichever of them crash.
+- Discarding changes no later plan either, through any number of recoveries. This supposes that each
+  recovery finds a plan and carries it out in full, and that the workers then only do more work or lose
+  unsaved work. That real runs fit this is only tested.
+
+**Proved of `forced` and `lean`** (src/team.stet), after any work, rollbacks, discards and prunes:
+- A worker that crashes alone goes back to its newest save and no further. If several crash together,
+  at least one of them does.
+- No worker discards its newest save, though a rollback can undo it.
+
+This proof takes each recovery as a single step, and delivers no copy from before its sender's last
+rollback.
 
 **Proved of one node** (src/node.stet, src/leader.stet, src/worker.stet):
-- It reports its real history, save names, incarnation and inboxes, and answers each request of its
-  round that it hasn't gone past. A packet from an overtaken round changes nothing.
-- Each order that it sends as leader is that worker's part of the plan, and it gives all the plan's
-  reasons as it makes the orders. A reason names the save or unsaved work that's ruled out, the
-  highest-numbered message that this has from the sender, and a save where the sender hadn't sent it.
-- On resuming, if any incarnation is new to it, it resends just the messages that it has sent and
-  that the receivers' reported inboxes lack, each with its own name, receiver, number and first level,
-  and the present incarnation. Otherwise it resends nothing.
-- A save holds its state at that moment. It remembers each message that it accepts, and doesn't accept
-  one that it remembers. It never takes back a message without starting a new incarnation.
-- A `saves` line or an accepted message leaves it with just the level, the saves and the skip that its
-  policy calls for, and a copy that it ignores changes nothing. Going back to a save restores that
-  save's level, and cancels a skip.
+- A save holds the worker's state at that moment.
+- It remembers each message that it accepts, and doesn't accept one that it remembers.
+- When it resumes, it resends nothing unless it's told of a new rollback. Then it resends just the
+  messages that it has sent and that it's told their receivers lack. Each keeps its name, receiver,
+  number and level.
+- Its level, forced saves and skips are just what its policy calls for. Going back to a save restores
+  that save's level and cancels a skip, and a copy that it ignores changes nothing.
+- It reports its real saves and messages. It answers each request of its round that it hasn't gone
+  past, and a packet from an earlier round changes nothing.
+- As leader, it gives each worker its part of the plan, and gives all the plan's reasons. Each names
+  the save or unsaved work that's ruled out, a message that this remembers, and a save from before the
+  sender sent it.
 
-**Only tested:** that recovery finishes; that every message which still stands can arrive in the end,
-through overlapping rounds; that a prune resends nothing, and changes no level or skip; what the
-command says was forced, skipped, undone, resent, kept, discarded or pruned; the totals; that the
-network never changes them, or which saves are forced or skipped; and reading options and scripts and
-wording the explanation. Under each policy, clusters of one to five nodes are compared with a model
-that never discards a save and tries every combination, under lost, repeated and late packets and
-overlapping crashes. That comparison also checks each reason's message and saves (src/model.tests).
-Memory is tested on long scripts with many overdue messages, and time on clusters of 400 workers
-(src/cost.tests).
+**Only tested:**
+- Recovery finishes, and every message that wasn't abandoned can arrive in the end.
+- When a crash cuts a round short, discarding is still safe, and `forced` and `lean` still stop at the
+  newest save.
+- A prune resends nothing, and changes no level or skip.
+- The network never changes the totals, or which saves are forced or skipped.
+- The command reads its options and script correctly, and passes packets and messages on unchanged.
+- What it prints is right, including the totals, and what it says was forced, skipped, undone, resent,
+  kept, discarded or pruned.
+
+Under each policy, clusters of one to five nodes are compared with a model that never discards a save
+and tries every combination, under lost, repeated and late packets and overlapping crashes. That
+comparison also checks each reason's message and saves (src/model.tests). Memory is tested on long
+scripts with many overdue messages, and time on clusters of 400 workers (src/cost.tests).
 
 **Checked at run time,** in each round: every reported history has a save and only grows, a plan
 exists, each reason's sender is at a save, and no node is told to resume before it has restored.
