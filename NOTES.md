@@ -1,17 +1,14 @@
 # Notes
 
 ## Open questions about the spec
-- **Should `prunes` remove an older save that a recovery could need?** The ticket says that the older
-  saves go, but SPEC.md and rule 4 say that a needed save never does. They clash under every policy.
-  If bob sends m1, and ann receives it, saves a1 and prunes to 1, then bob's crash would leave ann
-  nowhere to go but `start`. The rule wins: ann keeps `start` too, and says why. So a worker can hold
-  more than N saves after `prunes to N`. A hard limit would need a new rule, such as making bob save.
+None.
 
 ## Rules that must always hold
 1. No restored worker remembers receiving a message that its sender hasn't sent.
 2. Nobody rolls back further than the dependencies require.
 3. Messages from an abandoned stretch of work are ignored.
-4. No save that a recovery could need, now or later, is discarded or pruned.
+4. No save that a recovery could need, now or later, is discarded or pruned. A prune keeps such a save
+   and says why, so a worker may hold more than N saves after `prunes to N`.
 5. A message that was in flight is resent, and nobody counts a message twice.
 6. Recovery finishes, even if the network loses packets or another worker crashes meanwhile.
 7. Under `forced` and `lean`, no save is useless: a worker that crashes alone goes back to its newest
