@@ -624,3 +624,17 @@ test "a bad prune is a mistake, and so is using a pruned save's name again" with
     expect outcome.exit_code == 1 and outcome.stdout == "" and outcome.stderr.contains(place)
   })
 }
+
+test "a # inside a word is a mistake" with scenarios {
+  (lines, line_number) = each(
+    ("workers node#1 node#2\n", 1),
+    ("workers ann bob\nann saves a1 # fine\nann saves try#1\nann crashes\n", 3),
+    ("workers ann bob\nann saves a1# why\n", 2),
+  )
+
+  problem = "a name can't contain #, and a comment needs a space before it"
+  with_tool(() => {
+    expect run_command("", input: lines)
+      == CommandResult { exit_code: 1, stderr: "rollback: line {line_number}: {problem}\n" }
+  })
+}
