@@ -82,3 +82,31 @@ test "a prune takes a number from 1 to 4294967295, and stands alone" {
   expect unknown_statement.contains("'A prunes to N'")
   expect complaint("workers a\nb prunes to 1") == "2: there's no worker called b"
 }
+
+type Mark = letter | hash
+type Word = List<Mark> where it.size > 0
+
+const spaces: List<Text> = [" ", "\t", "\r", "\u{c}"]
+
+// A word's letters are its position, so that no two names are the same.
+fn spelled(words: [Word]) -> List<Text> {
+  List.filled_by(words.size, at => {
+    words[at].map(mark => if mark is :hash { "#" } else { "w{at}" }).join("")
+  })
+}
+
+test "each word before a comment is read whole, or else the line is refused" (words: List<Word>) {
+  space = spaces[each(0..spaces.size)]
+  all: List<Text> = ["ann"] + spelled(words)
+  names = all[..all.find_where(word => word.starts_with("#")) else all.size]
+  line = "workers {all.join(space)}"
+  if names.any(name => name.has('#')) {
+    expect complaint(line) == "1: a name can't contain #, and a comment needs a space before it"
+  } else {
+    expect parse(line).workers == names
+  }
+}
+
+test "a comment may begin a line, and may hold anything" {
+  expect parse(concat(["#a#\n#\nworkers ann ##", [0xff, 0x1b]])).workers == ["ann"]
+}
