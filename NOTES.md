@@ -16,8 +16,9 @@ None.
 8. The network never changes which saves are forced or skipped, or the totals.
 9. `prunes to N` never removes one of that worker's newest N saves, or any save of another worker.
 10. Pruning undoes nobody's work, and resends no message.
+11. No part of a word is ever dropped as a comment.
 
-Rules 1 to 6, 9 and 10 hold under every policy.
+All but rule 7 hold under every policy.
 
 ## Other rules
 - A script with a mistake is refused whole, before any of it runs.

@@ -74,8 +74,10 @@ well for one more. NOTES.md has the rules in full.
 | `ann prunes to 2` | ann keeps its newest 2 saves and discards its older ones, except any that a recovery could need. |
 | `ann crashes, bob crashes after 6` | bob crashes 6 ticks into the recovery. Any crashes and tidies can be combined so. |
 
-Lines end in LF or CRLF, and a lone CR counts as a space. `#` begins a comment. Every script
-ends with a tidy.
+Lines end in LF or CRLF, and a lone CR counts as a space. Every script ends with a tidy.
+
+`#` begins a comment at the start of a line, or after a space of any kind. A name can't contain one,
+so `try#1` and `a1# why` are mistakes.
 
 ## Pruning
 

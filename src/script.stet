@@ -46,10 +46,15 @@ fn Parser.mistake(self, problem: Str) -> Mistake { Mistake { line_number: @line_
 // Also leaves one space between words. Names are printed later, so they have to be safe to print.
 fn Parser.without_comment(self, raw: [u8]) -> Text {
   unmarked = if @line_number == 1 { raw.strip_prefix("\u{feff}") else raw } else { raw }
-  text = unmarked.cut('#').0.utf8() else fail @mistake("this isn't UTF-8")
+  (before, comment) = unmarked.cut('#')
+  text = before.utf8() else fail @mistake("this isn't UTF-8")
   line = text.words().list().join(" ")
   if line.chars.any(char => char.is_unsafe_to_print()) {
     fail @mistake("this has a control character")
+  }
+
+  if comment is not none and text.trim_end().size == text.size and not text.is_empty() {
+    fail @mistake("a name can't contain #, and a comment needs a space before it")
   }
 
   line

@@ -26,7 +26,7 @@ data LogEntry { name: Text, level: Size }
 
 pub const first_save = "start"
 
-// A script can't use such a name, since `#` begins a comment.
+// A script can't use such a name, since its names can't contain `#`.
 pub fn forced_name(line_number: Int) -> Text { "forced#{line_number}" }
 
 pub type Worker {
