@@ -638,3 +638,29 @@ test "a # inside a word is a mistake" with scenarios {
       == CommandResult { exit_code: 1, stderr: "rollback: line {line_number}: {problem}\n" }
   })
 }
+
+test "a no-break space is an ordinary one" with scenarios {
+  lines = "#see forced#12\nworkers\u{a0}ann\u{a0}bob\t#two#workers\n\u{a0}\u{3000}\n"
+    + "\u{a0}\u{a0}ann\u{2003}saves \u{202f}a1\u{a0}# try#1\nann crashes\u{2009}\n"
+  expect_output("", lines, """
+    4: ann saves a1
+    5: ann crashes
+        ann restarts on another machine, from a1.
+        ann goes back to a1, and loses nothing.
+        bob keeps all its work.
+        ann discards start, which no recovery can need.
+    At the end, ann tidies
+        ann keeps a1, in case ann crashes.
+        bob keeps start, in case bob crashes.
+    """)
+}
+
+test "a no-break space after a name doesn't make it a new one" with scenarios {
+  with_tool(() => {
+    expect run_command("", input: "workers ann bob\nann saves a1\u{a0}\nann saves a1\n")
+      == CommandResult {
+        exit_code: 1,
+        stderr: "rollback: line 3: ann already has a save called a1\n",
+      }
+  })
+}
