@@ -1,3 +1,5 @@
+import random
+
 fn actions(lines: Str) -> List<Action> {
   parse("workers ann bob\n{lines}").statements.map(statement => statement.action)
 }
@@ -86,7 +88,7 @@ test "a prune takes a number from 1 to 4294967295, and stands alone" {
 type Mark = letter | hash
 type Word = List<Mark> where it.size > 0
 
-const spaces: List<Text> = [" ", "\t", "\r", "\u{c}"]
+const spaces = " \t\r\u{c}\u{a0}\u{1680}\u{2000}\u{2001}\u{2002}\u{2003}\u{2004}\u{2005}\u{2006}\u{2007}\u{2008}\u{2009}\u{200a}\u{202f}\u{205f}\u{3000}"
 
 // A word's letters are its position, so that no two names are the same.
 fn spelled(words: [Word]) -> List<Text> {
@@ -96,7 +98,7 @@ fn spelled(words: [Word]) -> List<Text> {
 }
 
 test "each word before a comment is read whole, or else the line is refused" (words: List<Word>) {
-  space = spaces[each(0..spaces.size)]
+  space = "{each(spaces.char_list())}"
   all: List<Text> = ["ann"] + spelled(words)
   names = all[..all.find_where(word => word.starts_with("#")) else all.size]
   line = "workers {all.join(space)}"
@@ -109,4 +111,41 @@ test "each word before a comment is read whole, or else the line is refused" (wo
 
 test "a comment may begin a line, and may hold anything" {
   expect parse(concat(["#a#\n#\nworkers ann ##", [0xff, 0x1b]])).workers == ["ann"]
+}
+
+// Every kind of line, with a space wherever one may stand.
+const spacious = """
+   # first
+  workers ann  zoë # a #comment
+   ann sends m to zoë
+  zoë receives m
+  zoë saves z #
+  zoë prunes to 1
+  ann crashes , zoë tidies after 3
+  """
+
+test "swapping one kind of space for another changes nothing" (seed: Int, stray: u8?) {
+  // A stray space may also split a word, and then both scripts have to have the same mistake.
+  var chars = spacious.replace("\n", " \n").char_list()
+  if stray is some(at) { chars.insert(Int(at) % chars.size, ' ') }
+  var rng = random.new(seed), plain = "", swapped = "", kinds = spaces.char_list()
+  for char in chars {
+    plain.push_char(char)
+    swapped.push_char(if char == ' ' { kinds[rng.below(kinds.size)] } else { char })
+  }
+
+  expect complaint(swapped) == complaint(plain)
+  if stray is none or complaint(plain) == "none" { expect parse(swapped) == parse(plain) }
+}
+
+test "no other character is a space" {
+  for code in 0..=0xffff {
+    char = Char.of(u32(code)) else continue
+    if spaces.contains("{char}") or char is '\n' | '#' | ',' { continue }
+    if char.is_unsafe_to_print() {
+      expect complaint("workers a{char}b") == "1: this has a control character"
+    } else {
+      expect parse("workers a{char}b").workers == ["a{char}b"]
+    }
+  }
 }
