@@ -17,6 +17,7 @@ None.
 9. `prunes to N` never removes one of that worker's newest N saves, or any save of another worker.
 10. Pruning undoes nobody's work, and resends no message.
 11. No part of a word is ever dropped as a comment.
+12. Swapping one kind of space for another never changes what a script does.
 
 All but rule 7 hold under every policy.
 

@@ -74,7 +74,11 @@ well for one more. NOTES.md has the rules in full.
 | `ann prunes to 2` | ann keeps its newest 2 saves and discards its older ones, except any that a recovery could need. |
 | `ann crashes, bob crashes after 6` | bob crashes 6 ticks into the recovery. Any crashes and tidies can be combined so. |
 
-Lines end in LF or CRLF, and a lone CR counts as a space. Every script ends with a tidy.
+Lines end in LF or CRLF. Every script ends with a tidy.
+
+A tab, a form feed and a lone CR each count as a space. So do the no-break space and its like: U+00A0,
+U+1680, U+2000 to U+200A, U+202F, U+205F and U+3000. Names that only look alike are still different
+names, as when one has a Cyrillic letter, a separate accent or a zero-width space.
 
 `#` begins a comment at the start of a line, or after a space of any kind. A name can't contain one,
 so `try#1` and `a1# why` are mistakes.

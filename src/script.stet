@@ -47,7 +47,7 @@ fn Parser.mistake(self, problem: Str) -> Mistake { Mistake { line_number: @line_
 fn Parser.without_comment(self, raw: [u8]) -> Text {
   unmarked = if @line_number == 1 { raw.strip_prefix("\u{feff}") else raw } else { raw }
   (before, comment) = unmarked.cut('#')
-  text = before.utf8() else fail @mistake("this isn't UTF-8")
+  text = with_ascii_spaces(before.utf8() else fail @mistake("this isn't UTF-8"))
   line = text.words().list().join(" ")
   if line.chars.any(char => char.is_unsafe_to_print()) {
     fail @mistake("this has a control character")
@@ -58,6 +58,21 @@ fn Parser.without_comment(self, raw: [u8]) -> Text {
   }
 
   line
+}
+
+// `Char.is_space` won't do here, since it includes some control characters, which are refused.
+fn is_unicode_space(char: Char) -> Bool {
+  char is '\u{a0}' | '\u{1680}' | '\u{2000}'..='\u{200a}' | '\u{202f}' | '\u{205f}' | '\u{3000}'
+}
+
+fn with_ascii_spaces(text: Str) -> Text {
+  if text.is_ascii() { return text }
+  var plain = ""
+  for char in text.chars {
+    plain.push_char(if is_unicode_space(char) { ' ' } else { char })
+  }
+
+  plain
 }
 
 fn Parser.declare_workers(edit self, line: Str) {
