@@ -102,3 +102,13 @@ test "many workers that each talk to a few are traced quickly, in any shape" {
   set_time_limit(120s)
   _ = tell_within(crowd_limits, crowd_script(each(Shape.all), each(0, 10, 100)), each(Policy.all))
 }
+
+// This is 500 MB for a thousand workers.
+fn memory_for(workers: Size) -> tasks.Limits { tasks.Limits { memory: 500 * workers * workers } }
+
+test "a power cut needs no more memory than the square of the cluster's size" {
+  saves = List.filled_by(200, id => "w{id} saves s")
+  crashes = List.filled_by(200, id => "w{id} crashes")
+  text = tell_within(memory_for(200), [workers_line(200)] + saves + [crashes.join(", ")])
+  expect text.count(" goes back to s, and loses nothing.") == 200
+}
