@@ -112,3 +112,36 @@ test "a power cut needs no more memory than the square of the cluster's size" {
   text = tell_within(memory_for(200), [workers_line(200)] + saves + [crashes.join(", ")])
   expect text.count(" goes back to s, and loses nothing.") == 200
 }
+
+// Each worker passes a message to the next.
+fn ring_lines(workers: Size, lap: Int) -> List<Text> {
+  List.filled_by(workers, id => {
+    next = (id + 1) % workers
+    "w{id} sends m{lap}.{id} to w{next}\nw{next} receives m{lap}.{id}"
+  })
+}
+
+type Sequence = rising | falling | shuffled
+
+test "nor does any other line of crashes, in any order and at any pace" {
+  set_time_limit(120s)
+  workers = 100
+  var lines: List<Text> = [workers_line(workers)]
+  for lap in 0..3 {
+    lines += List.filled_by(workers, id => "w{id} saves s{lap}") + ring_lines(workers, lap)
+  }
+
+  // Those that don't crash have unsaved work to report.
+  var ids = List.filled_by(workers, id => id), rng = random.new(1), stride = each(1, 2)
+  ids.retain(id => id % stride == 0)
+  match each(Sequence.all) {
+    :rising => {}
+    :falling => ids.reverse()
+    :shuffled => rng.shuffle(edit ids)
+  }
+
+  // The rounds are overtaken at once, or at each stage, or not at all.
+  gap = each(0, 1, 20, 60, 200)
+  lines.push(List.filled_by(ids.size, at => "w{ids[at]} crashes after {at * gap}").join(", "))
+  expect tell_within(memory_for(workers), lines).count(" restarts ") == ids.size
+}
