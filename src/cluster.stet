@@ -35,6 +35,8 @@ pub data Incident { events: List<Event>, fates: List<Fate> }
 pub type Cluster {
   pub readonly nodes: List<Node>,
   network: Network,
+  // An incident can have millions of packets, so they're only noted if someone will look at them.
+  notes_packets: Bool,
   // The script says when the workers' own messages arrive. Until then, each copy waits here.
   waiting: Map<Text, List<Message>> = Map(),
   // These are the observer's notes, for the explanation. No node reads them.
@@ -42,10 +44,16 @@ pub type Cluster {
   abandoned: Set<Text> = Set(),
 }
 
-pub fn Cluster.new(worker_count: Size, take network: Network, policy: Policy = :free) -> Cluster {
+pub fn Cluster.new(
+  worker_count: Size,
+  take network: Network,
+  policy: Policy = :free,
+  notes_packets: Bool = false,
+) -> Cluster {
   Cluster {
     nodes: List.filled_by(worker_count, id => Node.new(id, worker_count, policy)),
     network,
+    notes_packets,
     diaries: List.filled_by(worker_count, _ => [Step.saved(worker.first_save)]),
   }
 }
@@ -133,7 +141,7 @@ fn Cluster.carry_out(
 ) {
   for effect in take effects {
     what: Happening = match take effect {
-      :transmit(packet) => @post(now, packet)
+      :transmit(packet) => @post(now, packet) else continue
       :restarted(save) => :restarted(save)
       :traced(reasons) => :traced(reasons)
       :resend(message) => {
@@ -152,7 +160,12 @@ fn Cluster.carry_out(
   }
 }
 
-fn Cluster.post(edit self, now: Int, take packet: Packet) -> Happening {
+fn Cluster.post(edit self, now: Int, take packet: Packet) -> Happening? {
+  if not @notes_packets {
+    _ = @network.post(now, packet)
+    return none
+  }
+
   (kind, to, round) = (packet.body.kind(), packet.to, packet.round)
   :transmitted(kind, to, round, not @network.post(now, packet))
 }

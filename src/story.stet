@@ -6,13 +6,7 @@ import ./protocol { Reason, SpareCount }
 import ./script { Action, Script }
 import ./worker { Policy }
 
-type Story {
-  names: List<Text>,
-  shows_packets: Bool,
-  tallies: List<Tally>,
-  line_number: Int = 0,
-  text: Text = "",
-}
+type Story { names: List<Text>, tallies: List<Tally>, line_number: Int = 0, text: Text = "" }
 
 // What one worker has done. A later rollback or discard takes nothing off these.
 data Tally { saved: Int = 0, forced: Int = 0, skipped: Int = 0, undone: Int = 0 }
@@ -24,9 +18,9 @@ pub fn tell(
   shows_totals: Bool = false,
   policy: Policy = :free,
 ) -> Text {
-  var nodes = Cluster.new(plot.workers.size, network, policy)
+  var nodes = Cluster.new(plot.workers.size, network, policy, shows_packets)
   tallies = List.filled(plot.workers.size, Tally {})
-  var story = Story { names: plot.workers, shows_packets, tallies }
+  var story = Story { names: plot.workers, tallies }
   for statement in plot.statements {
     story.text.add("{statement.line_number}: {statement.text}\n")
     story.line_number = statement.line_number
@@ -112,7 +106,7 @@ fn Story.explain_event(edit self, event: Event) {
       @say("{name} traces the dependencies:")
       for reason in reasons { @say("  {@reason_text(reason)}") }
     }
-    :transmitted(kind, to, round, is_lost) => if @shows_packets {
+    :transmitted(kind, to, round, is_lost) => {
       route = "{name} -> {@names[to]}: {kind}{if is_lost { ", lost" } else { "" }}"
       @say("[tick {event.tick}, {@names[round.leader]}'s round {round.number}] {route}")
     }
