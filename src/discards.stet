@@ -23,10 +23,10 @@ spec fn Recovery.is_valid(self) -> Bool {
 
 spec fn is_selection(all: [History], kept: [History], places: [List<Size>]) -> Bool {
   kept.size == all.size and places.size == all.size and every worker, history in kept {
-    places[worker].size == history.states.size and every at, place in places[worker] {
-      place < all[worker].states.size
-        and identical(history.states[at], all[worker].states[place])
-        and (at < history.save_count) == (place < all[worker].save_count)
+    places[worker].size == history.size() and every at, place in places[worker] {
+      place < all[worker].size()
+        and identical(history.at(at), all[worker].at(place))
+        and (at < history.saves.size) == (place < all[worker].saves.size)
         and every earlier in 0..at { places[worker][earlier] < place }
     }
   }
@@ -41,8 +41,8 @@ spec fn Recovery.has_kept(self, worker: Int, place: Int) -> Bool {
 spec fn Recovery.follows(self, last: Recovery) -> Bool {
   is_future(last.all, last.ideal.line, @all) and every worker, history in @all {
     spec older = saves_left(last.all, last.ideal.line, worker)
-    history.save_count >= older
-      and every place in older..history.states.size { @has_kept(worker, place) }
+    history.saves.size >= older
+      and every place in older..history.size() { @has_kept(worker, place) }
       and every fallback in last.real.fallbacks {
         if fallback.get(worker) is some(at)
             and last.places.get(worker)?.get(at) is some(place)
@@ -76,7 +76,7 @@ pub spec fn is_run(recoveries: [Recovery]) -> Bool {
         recovery.follows(recoveries[index - 1])
       } else {
         every worker, history in recovery.all {
-          every place in 0..history.states.size { recovery.has_kept(worker, place) }
+          every place in 0..history.size() { recovery.has_kept(worker, place) }
         }
       }
   }

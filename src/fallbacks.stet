@@ -8,15 +8,15 @@ part of line
 
 // How many of a worker's saves are left once it's on the line.
 pub spec fn saves_left(histories: [History], line: [Size], worker: Int) -> Int {
-  min(histories.get(worker)?.save_count else 0, (line.get(worker) else 0) + 1)
+  min(histories.get(worker)?.saves.size else 0, (line.get(worker) else 0) + 1)
 }
 
 // What a later survey may find. Each worker has its saves, and then any number of states that have
 // sent and received at least as much as it has on the line. One that has crashed may have none.
 spec fn is_future(histories: [History], line: [Size], future: [History]) -> Bool {
   future.size == line.size and every worker in 0..line.size {
-    future[worker].states.size >= saves_left(histories, line, worker)
-      and every at in 0..future[worker].states.size {
+    future[worker].size() >= saves_left(histories, line, worker)
+      and every at in 0..future[worker].size() {
         every other in 0..line.size {
           if at < saves_left(histories, line, worker) {
             heard(future, worker, at, other) == heard(histories, worker, at, other)
@@ -94,7 +94,7 @@ pub fn Survey.plan(self) -> Plan? {
   claim if result is none {
     every saved: Line {
       if is_compatible(@histories, saved) {
-        any worker in 0..saved.size { saved[worker] >= @histories[worker].save_count }
+        any worker in 0..saved.size { saved[worker] >= @histories[worker].saves.size }
       }
     }
   }
@@ -126,6 +126,6 @@ fn Survey.fallback(self, line: [Size], crashed: Size) -> Line? {
   }
 
   var limit = copy line
-  limit[crashed] = min(line[crashed], @histories[crashed].save_count - 1)
+  limit[crashed] = min(line[crashed], @histories[crashed].saves.size - 1)
   (try @settle(limit, [crashed])).line
 }

@@ -1,11 +1,12 @@
 // The leader's side of a round. None of this survives a crash, which starts a higher round.
-import ./line { Dependency, History, Plan, Survey, is_plan }
-import ./protocol { Briefing, Order, Reason, Reply, Report, Request, Standing, is_part_of }
+import ./history { History }
+import ./line { Dependency, Plan, Survey, is_plan }
+import ./protocol { Briefing, Order, Reason, Reply, Request, Standing, is_part_of }
 
 pub type Leader {
   pub readonly worker_count: Size,
   pub readonly unanswered: Map<Size, Request>,
-  pub readonly reports: Map<Size, Report> = Map(),
+  pub readonly reports: Map<Size, History> = Map(),
   pub readonly standings: Map<Size, Standing> = Map(),
 }
   claim every worker, _ in @unanswered { worker < @worker_count }
@@ -14,23 +15,24 @@ pub type Leader {
 pub type Progress = waiting | traced(List<Reason>) | all_restored | finished
 
 // These are the histories that the workers reported.
-pub spec fn are_reported(reports: Map<Size, Report>, count: Int, histories: [History]) -> Bool {
+pub spec fn are_reported(reports: Map<Size, History>, count: Int, histories: [History]) -> Bool {
   histories.size == count and every worker, history in histories {
-    reports.get(worker) is some(report) and identical(report.history, history)
+    reports.get(worker) is some(report) and identical(report, history)
   }
 }
 
 // The reason names the receiver's save, the last message from the sender that this remembers, and
 // a save in which the sender hasn't sent that message.
-spec fn puts_into_words(reports: Map<Size, Report>, step: Dependency, reason: Reason) -> Bool {
+spec fn puts_into_words(reports: Map<Size, History>, step: Dependency, reason: Reason) -> Bool {
   receiver = reports.get(step.receiver) else return false
   sender = reports.get(step.sender) else return false
-  inbox = receiver.history.states.get(step.ruled_out)?.inboxes.get(step.sender) else return false
+  if step.ruled_out >= receiver.size() { return false }
+  inbox = receiver.at(step.ruled_out).inboxes.get(step.sender) else return false
   reason.receiver == step.receiver
     and reason.sender == step.sender
-    and reason.ruled_out == receiver.save_names.get(step.ruled_out)
+    and reason.ruled_out == receiver.saves.get(step.ruled_out)?.name
     and reason.message == inbox.highest_name
-    and sender.save_names.get(step.sender_at) == reason.sender_save
+    and sender.saves.get(step.sender_at)?.name == reason.sender_save
 }
 
 // Every worker is being asked to carry out its part of one plan, which these reasons explain.
@@ -197,7 +199,7 @@ fn Leader.order_restores(edit self) -> List<Reason> {
   claim every worker, request in @unanswered { @calls_for(worker, request) }
   claim identical(self, Leader { ..old self, unanswered: @unanswered })
 
-  histories = List.filled_by(@worker_count, worker => @reports[worker].history)
+  histories = List.filled_by(@worker_count, worker => @reports[worker])
   survey = Survey.of(histories) else panic("a worker has a save, and its counts only grow")
   plan = survey.plan() else panic("the saves that are kept always include a compatible set")
   prove are_reported(@reports, @worker_count, survey.histories) and is_plan(survey.histories, plan)
@@ -222,11 +224,11 @@ fn Leader.reason_for(self, dependency: Dependency) -> Reason {
   report = @reports[receiver]
   Reason {
     receiver,
-    ruled_out: report.save_names.get(ruled_out),
-    message: report.history.states[ruled_out].inboxes[sender].highest_name,
+    ruled_out: report.saves.get(ruled_out)?.name,
+    message: report.at(ruled_out).inboxes[sender].highest_name,
     sender,
     // Only a worker that has gone back to a save can have taken a message back.
-    sender_save: @reports[sender].save_names[sender_at],
+    sender_save: @reports[sender].saves[sender_at].name,
   }
 }
 

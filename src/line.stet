@@ -1,12 +1,8 @@
 // Finds the recovery line: the latest state for each worker in which nobody has received a message
 // that hasn't been sent.
-import ./state { State }
+import ./history { History }
 
 part fallbacks, discards, proofs/line, proofs/fallbacks, proofs/discards
-
-// The states that a worker could continue from, oldest first. These are its saves, and then its
-// present state if it has done anything since the last of them.
-pub data History { states: List<State>, save_count: Size }
 
 // For each worker, a position in its history.
 pub type Line = List<Size>
@@ -20,22 +16,22 @@ pub data Trace { line: Line, dependencies: List<Dependency> }
 // The highest number that a worker has received from a sender, at a position in its history.
 spec fn heard(histories: [History], receiver: Int, at: Int, sender: Int) -> Int {
   history = histories.get(receiver) else return 0
-  then = history.states.get(at) else return 0
-  inbox = then.inboxes.get(sender) else return 0
+  if not 0 <= at < history.size() { return 0 }
+  inbox = history.at(at).inboxes.get(sender) else return 0
   inbox.highest
 }
 
 spec fn sent(histories: [History], sender: Int, at: Int, receiver: Int) -> Int {
   history = histories.get(sender) else return 0
-  then = history.states.get(at) else return 0
-  then.sent.get(receiver) else 0
+  if not 0 <= at < history.size() { return 0 }
+  history.at(at).sent.get(receiver) else 0
 }
 
 // A worker's counts only grow along its history.
 pub spec fn only_grows(histories: [History]) -> Bool {
   every worker in 0..histories.size {
     every other in 0..histories.size {
-      every later in 0..histories[worker].states.size {
+      every later in 0..histories[worker].size() {
         every earlier in 0..later {
           heard(histories, worker, earlier, other) <= heard(histories, worker, later, other)
             and sent(histories, worker, earlier, other) <= sent(histories, worker, later, other)
@@ -47,7 +43,7 @@ pub spec fn only_grows(histories: [History]) -> Bool {
 
 spec fn is_line(histories: [History], line: [Size]) -> Bool {
   line.size == histories.size
-    and every worker in 0..line.size { line[worker] < histories[worker].states.size }
+    and every worker in 0..line.size { line[worker] < histories[worker].size() }
 }
 
 // Nobody on the line has received more from this sender than it has sent.
@@ -121,7 +117,7 @@ spec fn is_explained(limit: [Size], line: [Size], steps: [Dependency]) -> Bool {
 }
 
 pub spec fn latest_line(histories: [History]) -> [Size] {
-  histories.map(history => max(history.states.size - 1, 0))
+  histories.map(history => max(history.size() - 1, 0))
 }
 
 // Everyone's history, as gathered while all the workers are paused.
@@ -129,7 +125,7 @@ pub type Survey {
   pub readonly histories: List<History>,
   listeners: List<List<Size>>,  // For each worker, those that have received anything from it.
 }
-  claim every history in @histories { 1 <= history.save_count <= history.states.size }
+  claim every history in @histories { history.saves.size > 0 }
   claim only_grows(@histories)
   claim @listeners.size == @histories.size
   claim every sender, listeners in @listeners { are_listeners(@histories, sender, listeners) }
@@ -138,7 +134,7 @@ pub type Survey {
 spec fn are_listeners(histories: [History], sender: Int, listeners: [Size]) -> Bool {
   every listener in listeners { listener < histories.size }
     and every receiver, history in histories {
-      listeners.has(receiver) or heard(histories, receiver, history.states.size - 1, sender) == 0
+      listeners.has(receiver) or heard(histories, receiver, history.size() - 1, sender) == 0
     }
 }
 
@@ -157,7 +153,7 @@ fn listeners_of(histories: [History], sender: Size) -> List<Size> {
 
   var listeners = List<Size>()
   for receiver, history in histories {
-    latest = history.states[history.states.size - 1]
+    latest = history.at(history.size() - 1)
     if latest.inboxes[sender].highest > 0 { listeners.push(receiver) }
   }
 
@@ -165,13 +161,14 @@ fn listeners_of(histories: [History], sender: Size) -> List<Size> {
 }
 
 fn is_well_formed(history: History, worker_count: Size) -> Bool {
-  states = history.states
-  1 <= history.save_count <= states.size
-    and states.all(then => then.sent.size == worker_count and then.inboxes.size == worker_count)
-    and every at in 1..states.size {
+  history.saves.size > 0
+    and every at in 0..history.size() {
+      history.at(at).sent.size == worker_count and history.at(at).inboxes.size == worker_count
+    }
+    and every at in 1..history.size() {
       every other in 0..worker_count {
-        states[at - 1].sent[other] <= states[at].sent[other]
-          and states[at - 1].inboxes[other].highest <= states[at].inboxes[other].highest
+        history.at(at - 1).sent[other] <= history.at(at).sent[other]
+          and history.at(at - 1).inboxes[other].highest <= history.at(at).inboxes[other].highest
       }
     }
 }
@@ -194,7 +191,7 @@ pub fn Survey.recovery_line(self) -> Trace? {
     every line: Line { not is_compatible(@histories, line) }
   }
 
-  latest: Line = @histories.map(history => history.states.size - 1)
+  latest: Line = @histories.map(history => history.size() - 1)
   @settle(latest, List.filled_by(latest.size, worker => worker))
 }
 
@@ -271,6 +268,6 @@ fn Survey.settle(self, limit: [Size], suspects: [Size]) -> Trace? {
 
 // Whether the receiver has a message which the sender hasn't sent.
 fn Survey.has_orphan(self, line: [Size], receiver: Size, sender: Size) -> Bool {
-  @histories[receiver].states[line[receiver]].inboxes[sender].highest
-    > @histories[sender].states[line[sender]].sent[receiver]
+  @histories[receiver].at(line[receiver]).inboxes[sender].highest
+    > @histories[sender].at(line[sender]).sent[receiver]
 }

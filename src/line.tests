@@ -1,18 +1,25 @@
 import random
+import ./history { Save }
 import ./protocol { Round }
-import ./state { Inbox }
+import ./state { State }
 import ./worker { Policy, Worker }
 
 // The state of one of two workers, by what it has sent to the other and heard from it.
 fn pair_state(worker: Size, sent_count: Size, heard_count: Size) -> State {
   var then = State.new(2)
-  then.sent[1 - worker] = sent_count
-  for number in 1..=heard_count { then.inboxes[1 - worker].add(number, "m") }
+  then.steps = sent_count + heard_count
+  then.sent.edit_value(sent => { sent[1 - worker] = sent_count })
+  for number in 1..=heard_count {
+    then.inboxes.edit_value(inboxes => inboxes[1 - worker].add(number, "m"))
+  }
+
   then
 }
 
 fn pair_history(worker: Size, counts: [(Size, Size)], save_count: Size) -> History {
-  History { states: counts.map(count => pair_state(worker, count.0, count.1)), save_count }
+  states = counts.map(count => pair_state(worker, count.0, count.1))
+  saves = states[..save_count].map(state => Save { name: "s", state, level: 0 })
+  History { saves: Frozen.of(saves), unsaved: states.get(save_count) }
 }
 
 fn pair_survey(first: History, second: History) -> Survey {
@@ -71,7 +78,7 @@ fn places_in(kept: Worker, all: Worker) -> List<Size> {
   var places: List<Size> = kept.saves.map(
     save => all.saves.find_where(other => other.name == save.name) else panic("no such save")
   )
-  if kept.history().states.size > places.size { places.push(all.saves.size) }
+  if kept.history().size() > places.size { places.push(all.saves.size) }
   places
 }
 
@@ -152,7 +159,7 @@ test "real workers' recoveries are what the proof about discarding supposes" {
   for seed in 0..20 {
     recoveries = random_run(policy, count, seed)
     last = recoveries[recoveries.size - 1]
-    discarded += last.all.sum(each => each.save_count) - last.kept.sum(each => each.save_count)
+    discarded += last.all.sum(each => each.saves.size) - last.kept.sum(each => each.saves.size)
   }
 
   expect discarded >= 20

@@ -264,7 +264,7 @@ fn check_prune(edit real: Cluster, model: Model, owner: Size, spares: Spares) {
   expect fates == expected
   for id, was in before {
     now = real.nodes[id].worker
-    expect now.saves == was.saves.filter(save => not expected[id].discarded.has(save.name))
+    expect now.saves.value == was.saves.filter(save => not expected[id].discarded.has(save.name))
     expect (now.present, now.level, now.stand_in, now.incarnation)
       == (was.present, was.level, was.stand_in, was.incarnation)
   }

@@ -1,9 +1,7 @@
 // The rules that each node follows. A node knows only its own worker and the packets that reach it,
 // and it acts by returning effects for its surroundings to carry out.
 import ./leader { Leader }
-import ./protocol {
-  Briefing, Order, Packet, Reason, Reply, Report, Request, Round, SpareCount, Standing,
-}
+import ./protocol { Briefing, Order, Packet, Reason, Reply, Request, Round, SpareCount, Standing }
 import ./worker { Message, Policy, Receipt, Worker, names_not_at, saves_at }
 
 // How long a leader waits for a reply before it asks again.
@@ -53,9 +51,7 @@ pub spec fn Node.vouches_for(self, packet: Packet) -> Bool {
 
 pub spec fn Node.is_described_by(self, reply: Reply) -> Bool {
   match reply {
-    :paused(report) => @phase is :paused
-      and @worker.has_history(report.history)
-      and report.save_names == @worker.saves.map(save => save.name)
+    :paused(history) => @phase is :paused and @worker.has_history(history)
     :restored(standing) => @phase is :restored
       and standing.incarnation == @worker.incarnation
       and identical(standing.inboxes, @worker.present.inboxes)
@@ -291,10 +287,7 @@ fn Node.obey(edit self, request: Request) -> List<Effect> {
   reply: Reply = match request {
     :pause => {
       if @phase is not :paused { return [] }
-      :paused(Report {
-        history: @worker.history(),
-        save_names: @worker.saves.map(save => save.name),
-      })
+      :paused(@worker.history())
     }
     :restore(order) => {
       if @phase is :working { return [] }

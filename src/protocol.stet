@@ -3,7 +3,8 @@
 // A round's leader asks everyone, itself included, to pause, then to restore, and then to resume.
 // It waits for all the replies to each request before it makes the next. So nobody does new work
 // until everyone is on the recovery line.
-import ./line { History, Plan }
+import ./history { History }
+import ./line { Plan }
 import ./state { Inbox }
 
 // How many of its newest saves a worker keeps when it prunes.
@@ -28,7 +29,7 @@ pub data Packet { from: Size, to: Size, round: Round, body: Body }
 
 pub type Body = request(Request) | reply(Reply)
 pub type Request = pause | restore(Order) | resume(Briefing)
-pub type Reply = paused(Report) | restored(Standing) | resumed
+pub type Reply = paused(History) | restored(Standing) | resumed
 
 pub fn Body.kind(self) -> Text {
   match self {
@@ -40,8 +41,6 @@ pub fn Body.kind(self) -> Text {
     :reply(:resumed) => "resumed"
   }
 }
-
-pub data Report { history: History, save_names: List<Text> }
 
 // These are positions in the history that the node reported.
 pub data Order {
@@ -58,7 +57,7 @@ pub spec fn is_part_of(order: Order, plan: Plan, worker: Int) -> Bool {
     }
 }
 
-pub data Standing { incarnation: Size, inboxes: List<Inbox> }
+pub data Standing { incarnation: Size, inboxes: Frozen<List<Inbox>> }
 
 // Each worker's incarnation, and what each has received from the node that this goes to.
 pub data Briefing { incarnations: List<Size>, inboxes: List<Inbox> }

@@ -64,17 +64,17 @@ pub proof fn highest_reveals_unsent_messages(inbox: Inbox, sent: Size) {
   prove if inbox.highest > sent { inbox.has(inbox.highest) }
 }
 
-// Both lists have an item for each worker.
+// Both lists have an item for each worker. Saves and packets share them until they change.
 pub data State {
   steps: Size,  // This counts the messages sent and received.
-  sent: List<Size>,
-  inboxes: List<Inbox>,
+  sent: Frozen<List<Size>>,
+  inboxes: Frozen<List<Inbox>>,
 }
 
 pub fn State.new(worker_count: Size) -> State {
   State {
     steps: 0,
-    sent: List.filled(worker_count, 0),
-    inboxes: List.filled(worker_count, Inbox.new()),
+    sent: Frozen.of(List.filled(worker_count, Size(0))),
+    inboxes: Frozen.of(List.filled(worker_count, Inbox.new())),
   }
 }

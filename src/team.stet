@@ -2,9 +2,10 @@
 //
 // A Team is real workers with no network. They work in any order, and any of them may crash, but
 // each recovery happens all at once. It's world.stet that shows that the nodes carry out its plan.
+import ./history { History }
 import ./line {
-  History, Line, Plan, Survey, is_compatible, is_kept_version, is_no_later, is_plan,
-  kept_saves_will_do, only_grows,
+  Line, Plan, Survey, is_compatible, is_kept_version, is_no_later, is_plan, kept_saves_will_do,
+  only_grows,
 }
 import ./protocol { Round }
 import ./state { State }

@@ -1,5 +1,5 @@
 // One worker's own data: its messages, when it saves, and going back to one of its saves.
-import ./line { History }
+import ./history { History, Save }
 import ./state { Inbox, State }
 
 pub type Policy =
@@ -21,7 +21,6 @@ pub type Receipt =
   | duplicate
   | outdated  // The sender has rolled back since. If the message still stands, it was resent.
 
-pub data Save { name: Text, state: State, level: Size }
 data LogEntry { name: Text, level: Size }
 
 pub const first_save = "start"
@@ -33,7 +32,7 @@ pub type Worker {
   pub readonly id: Size,
   pub readonly policy: Policy,
   // These are on storage, and survive a crash.
-  pub readonly saves: List<Save>,
+  pub readonly saves: Frozen<List<Save>>,
   pub readonly incarnation: Size,  // This counts the worker's rollbacks.
   log: List<List<LogEntry>>,  // What was sent to each worker. Only what's before a save survives.
   // These are in memory.
@@ -87,9 +86,8 @@ spec fn are_in_order(saves: [Save]) -> Bool {
 // The history is the worker's real one: each of its saves, and then its present if that differs.
 pub spec fn Worker.has_history(self, history: History) -> Bool {
   newest = @saves.last() else return false
-  history.save_count == @saves.size
-    and history.states.size == @saves.size + (if identical(newest.state, @present) { 0 } else { 1 })
-    and every at, then in history.states { identical(then, @state_at(at)) }
+  identical(history.saves, @saves)
+    and identical(history.unsaved, if identical(newest.state, @present) { none } else { @present })
 }
 
 pub spec fn Worker.state_at(self, position: Int) -> State {
@@ -133,7 +131,7 @@ pub fn Worker.new(id: Size, worker_count: Size, policy: Policy = :free) -> Worke
   Worker {
     id,
     policy,
-    saves: [Save { name: first_save, state: present, level: 0 }],
+    saves: Frozen.of([Save { name: first_save, state: present, level: 0 }]),
     incarnation: 0,
     log: List.filled(worker_count, List<LogEntry>()),
     present,
@@ -153,7 +151,7 @@ pub fn Worker.send(edit self, name: Str, to: Size) -> Message {
   claim identical(self, Worker { ..old self, log: @log, present: @present })
 
   @log[to].push(LogEntry { name, level: @level })
-  @present.sent[to] += 1
+  @present.sent.edit_value(sent => { sent[to] += 1 })
   @present.steps += 1
   @message(to, @present.sent[to])
 }
@@ -230,7 +228,7 @@ pub fn Worker.receive(edit self, message: Message, line_number: Int) -> Receipt 
     }
   }
 
-  @present.inboxes[message.from].add(message.number, message.name)
+  @present.inboxes.edit_value(inboxes => inboxes[message.from].add(message.number, message.name))
   @present.steps += 1
   :accepted
 }
@@ -258,7 +256,8 @@ pub fn Worker.save(edit self, name: Str) -> Text? {
 }
 
 fn Worker.add_save(edit self, name: Str) {
-  @saves.push(Save { name, state: @present, level: @level })
+  save = Save { name, state: @present, level: @level }
+  @saves.edit_value(saves => saves.push(save))
 }
 
 fn Worker.has_unsaved_sends(self) -> Bool { @present.sent != @saves[@saves.size - 1].state.sent }
@@ -268,9 +267,7 @@ fn Worker.has_unsaved_work(self) -> Bool { @present.steps > @saves[@saves.size -
 pub fn Worker.history(self) -> History {
   claim @has_history(result)
 
-  var states = @saves.map(save => save.state)
-  if @has_unsaved_work() { states.push(@present) }
-  History { states, save_count: @saves.size }
+  History { saves: @saves, unsaved: if @has_unsaved_work() { @present } else { none } }
 }
 
 // Loses all that's in memory, and starts from the newest save.
@@ -309,7 +306,7 @@ fn Worker.restore(edit self, position: Size) {
   @present = @saves[position].state
   @level = @saves[position].level
   @stand_in = none
-  @saves.truncate(position + 1)
+  if position + 1 < @saves.size { @saves = Frozen.of(copy @saves[..position + 1]) }
   for to, count in @present.sent { @log[to].truncate(count) }
   @incarnation += 1
 }
@@ -337,7 +334,7 @@ pub fn Worker.keep_only(edit self, positions: [Size], first_spare: Size) -> List
     }
   }
 
-  @saves = kept
+  @saves = Frozen.of(kept)
   discarded
 }
 

@@ -3,8 +3,9 @@
 // A World is real nodes on the worst network: anything that was ever sent may arrive at any time,
 // any number of times, or never. Any node may crash or begin a round at any moment, and may work
 // whenever it isn't in one. Each of those is a method, and World's claims hold after all of them.
+import ./history { History }
 import ./leader { Leader }
-import ./line { History, Plan, is_compatible, is_no_later, is_plan, latest_line }
+import ./line { Plan, is_compatible, is_no_later, is_plan, latest_line }
 import ./node { Effect, Node, has_carried_out }
 import ./protocol { Order, Packet, Reply, Request, Round, SpareCount, is_part_of }
 import ./worker { Message, Policy, Receipt, Worker }

@@ -157,19 +157,18 @@ spec fn are_histories(workers: [Worker], has_crashed: [Bool], histories: [Histor
   histories.size == workers.size
     and has_crashed.size == workers.size
     and every id, each in workers {
-      ends_at(each, histories[id], histories[id].states.size - 1, has_crashed[id])
-        and (not has_crashed[id] or histories[id].states.size == each.saves.size)
+      ends_at(each, histories[id], histories[id].size() - 1, has_crashed[id])
+        and (not has_crashed[id] or histories[id].size() == each.saves.size)
     }
 }
 
 // The history has the worker's saves, and its present at this position unless that's lost.
 spec fn ends_at(each: Worker, history: History, position: Int, is_lost: Bool) -> Bool {
-  0 <= position < history.states.size
-    and history.states.size <= history.save_count + 1
-    and each.saves.size == min(history.save_count, position + 1)
+  0 <= position < history.size()
+    and each.saves.size == min(history.saves.size, position + 1)
     and each.saves.size > 0
-    and every at, save in each.saves { identical(history.states[at], save.state) }
-    and (is_lost or identical(history.states[position], each.present))
+    and every at, save in each.saves { identical(history.at(at), save.state) }
+    and (is_lost or identical(history.at(position), each.present))
 }
 
 spec fn are_on_line(workers: [Worker], histories: [History], line: [Size]) -> Bool {
@@ -196,7 +195,7 @@ proof fn mark_is_in_history(
   require not is_lost or each.level >= level
 
   spec position = position_of(each, level, mark, limit)
-  claim position <= limit and identical(history.states[position], mark)
+  claim position <= limit and identical(history.at(position), mark)
   claim if each.level >= level { position < each.saves.size }
   claim if each.saves[each.saves.size - 1].level == level { position == each.saves.size - 1 }
 }
@@ -242,10 +241,10 @@ proof fn one_crash_stops_at_once(
     if is_cut(workers, level, cut) { plan.line[lowest] >= workers[lowest].saves.size - 1 }
   } by {
     spec marks = range_list(0, workers.size)
-      .map(id => position_of(workers[id], level, cut[id], histories[id].states.size - 1))
+      .map(id => position_of(workers[id], level, cut[id], histories[id].size() - 1))
     prove every id in 0..workers.size {
-      marks[id] < histories[id].states.size
-        and identical(histories[id].states[marks[id]], cut[id])
+      marks[id] < histories[id].size()
+        and identical(histories[id].at(marks[id]), cut[id])
         and (id != lowest or marks[id] == workers[id].saves.size - 1)
     } by {
       mark_is_in_history(
@@ -253,7 +252,7 @@ proof fn one_crash_stops_at_once(
         level,
         cut[id],
         histories[id],
-        histories[id].states.size - 1,
+        histories[id].size() - 1,
         has_crashed[id],
       )
     }
@@ -359,7 +358,7 @@ proof fn cut_is_a_line(
   spec marks = positions_of(workers, level, cut, line)
   claim is_compatible(histories, marks) and is_no_later(marks, line)
   claim every id in 0..workers.size {
-    identical(histories[id].states[marks[id]], cut[id])
+    identical(histories[id].at(marks[id]), cut[id])
       and (if workers[id].level < level {
         marks[id] == line[id]
       } else {
@@ -403,7 +402,7 @@ proof fn discarding_keeps_cuts(
     prove every moved: Line {
       if is_kept_version(histories, plan, marks, moved) { has_cut(after, level) }
     } by {
-      spec states = range_list(0, workers.size).map(id => histories[id].states[moved[id]])
+      spec states = range_list(0, workers.size).map(id => histories[id].at(moved[id]))
       prove every id in 0..workers.size { is_mark(after[id], level, states[id]) } by {
         if workers[id].level >= level {
           discarding_keeps_mark(workers[id], after[id], level, marks[id], moved[id])

@@ -49,7 +49,7 @@ proof fn fallback_is_settled(
   fallback: [Size],
 ) {
   require is_recovery_line(future, later), is_fallback(future, later, crashed, fallback)
-  require future[crashed].save_count >= saves_left(histories, line, crashed)
+  require future[crashed].saves.size >= saves_left(histories, line, crashed)
   claim is_settled(histories, line, future, fallback)
 }
 

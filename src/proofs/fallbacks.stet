@@ -177,7 +177,6 @@ pub spec fn is_kept_version(
 pub proof fn kept_saves_will_do(histories: [History], plan: Plan, other: [Size]) {
   require only_grows(histories), is_plan(histories, plan)
   require is_compatible(histories, other), is_no_later(other, plan.line)
-  require every history in histories { history.states.size <= history.save_count + 1 }
   claim any moved: Line { is_kept_version(histories, plan, other, moved) }
 
   spec (line, fallbacks) = (plan.line, plan.fallbacks)

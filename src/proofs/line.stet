@@ -9,7 +9,7 @@ spec fn grows_between(histories: [History], worker: Int, other: Int, from: Int, 
 proof fn growth_adds_up(histories: [History]) {
   require every worker in 0..histories.size {
     every other in 0..histories.size {
-      every at in 1..histories[worker].states.size {
+      every at in 1..histories[worker].size() {
         grows_between(histories, worker, other, at - 1, at)
       }
     }

@@ -7,13 +7,13 @@ part of world
 spec fn is_real_packet(pauses: Pauses, count: Int, packet: Packet) -> Bool {
   match packet.body {
     :request(:restore(order)) => is_ordered(pauses, count, packet.round, packet.to, order)
-    :reply(:paused(report)) => is_real(pauses, packet.round, packet.from, report.history)
+    :reply(:paused(report)) => is_real(pauses, packet.round, packet.from, report)
     else => true
   }
 }
 
 spec fn has_real_notes(pauses: Pauses, count: Int, round: Round, leading: Leader) -> Bool {
-  every id, report in leading.reports { is_real(pauses, round, id, report.history) }
+  every id, report in leading.reports { is_real(pauses, round, id, report) }
     and every id, request in leading.unanswered {
       if request is :restore(order) { is_ordered(pauses, count, round, id, order) }
     }
@@ -100,7 +100,7 @@ proof fn notes_stay_real(
   reply: Reply,
 ) {
   require has_real_notes(pauses, count, round, before), before.worker_count == count
-  require if reply is :paused(report) { is_real(pauses, round, from, report.history) }
+  require if reply is :paused(report) { is_real(pauses, round, from, report) }
   require after.has_heard(before, from, reply)
   claim has_real_notes(pauses, count, round, after)
 }
@@ -159,8 +159,7 @@ proof fn is_on_its_line(
 ) {
   require are_real(pauses, count, round, histories), is_plan(histories, plan)
   require is_on_plan(pauses, count, round, after.id, after)
-  claim after.id < count
-    and identical(after.present, histories[after.id].states[plan.line[after.id]])
+  claim after.id < count and identical(after.present, histories[after.id].at(plan.line[after.id]))
 
   // The worker's own order came from the same histories, and so from the same line.
   prove every other: List<History> {
@@ -201,12 +200,12 @@ proof fn order_is_to_stay(world: World, pauses: Pauses, round: Round, id: Size, 
   prove every histories: List<History> {
     every plan: Plan {
       if are_real(pauses, world.nodes.size, round, histories) and is_plan(histories, plan) {
-        plan.line[id] == histories[id].states.size - 1
+        plan.line[id] == histories[id].size() - 1
       }
     }
   } by {
     prove every other, each in world.nodes {
-      identical(histories[other].states[latest_line(histories)[other]], each.worker.present)
+      identical(histories[other].at(latest_line(histories)[other]), each.worker.present)
     }
 
     prove is_compatible(histories, latest_line(histories))
