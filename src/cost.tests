@@ -1,6 +1,7 @@
 // Long scripts have to run in memory and time that are in proportion to them.
 import random
 import tasks
+import ./cluster { Cluster }
 import ./network { Network }
 import ./script
 import ./story
@@ -144,4 +145,33 @@ test "nor does any other line of crashes, in any order and at any pace" {
   gap = each(0, 1, 20, 60, 200)
   lines.push(List.filled_by(ids.size, at => "w{ids[at]} crashes after {at * gap}").join(", "))
   expect tell_within(memory_for(workers), lines).count(" restarts ") == ids.size
+}
+
+// Nobody sends anything. Each lap, every worker saves.
+fn piled_up(workers: Size, laps: Size) -> Cluster {
+  var cluster = Cluster.new(workers, Network.new(1, 10))
+  for lap in 0..laps {
+    for id in 0..workers { _ = cluster.save(id, "s{lap}") }
+  }
+
+  _ = cluster.prune(0, 2)
+  cluster
+}
+
+// Has w0 save and prune 50 times. The saves pile up beforehand, outside the limit, since in a task
+// that has one, Stet copies a Frozen list for each change.
+fn prune_regularly(cluster: Cluster) -> List<Text> {
+  tasks.isolated(tasks.Limits { cpu: :total(50ms) }, () => {
+    var own = copy cluster, pruned = List<Text>()
+    for turn in 0..50 {
+      _ = own.save(0, "t{turn}")
+      pruned += own.prune(0, 2).fates[0].discarded
+    }
+
+    pruned
+  })
+}
+
+test "one worker prunes quickly while the others' saves pile up" {
+  expect prune_regularly(piled_up(10, 5000)).size == 50
 }
