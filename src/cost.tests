@@ -147,11 +147,31 @@ test "nor does any other line of crashes, in any order and at any pace" {
   expect tell_within(memory_for(workers), lines).count(" restarts ") == ids.size
 }
 
-// Nobody sends anything. Each lap, every worker saves.
-fn piled_up(workers: Size, laps: Size) -> Cluster {
-  var cluster = Cluster.new(workers, Network.new(1, 10))
+// What each worker of a ring does in a lap, besides saving.
+type Traffic =
+  | quiet
+  | saved    // It passes a message on, and then all is saved.
+  | domino   // It passes one on just after it saves, so one crash would topple every save.
+  | two_way  // The same, but to both its neighbors, so the toppling needn't pass through w0.
+
+fn Cluster.pass(edit self, from: Size, to: Size, lap: Int) {
+  name = "m{lap}.{from}.{to}"
+  @send(from, name, to)
+  _ = @deliver(name, lap)
+}
+
+fn piled_up(workers: Size, laps: Size, traffic: Traffic, policy: Policy) -> Cluster {
+  var cluster = Cluster.new(workers, Network.new(1, 10), policy)
   for lap in 0..laps {
-    for id in 0..workers { _ = cluster.save(id, "s{lap}") }
+    if traffic is :saved {
+      for id in 0..workers { cluster.pass(id, (id + 1) % workers, lap) }
+    }
+
+    for id in 0..workers {
+      _ = cluster.save(id, "s{lap}")
+      if traffic is :domino | :two_way { cluster.pass(id, (id + 1) % workers, lap) }
+      if traffic is :two_way { cluster.pass(id, (id + workers - 1) % workers, lap) }
+    }
   }
 
   _ = cluster.prune(0, 2)
@@ -173,5 +193,11 @@ fn prune_regularly(cluster: Cluster) -> List<Text> {
 }
 
 test "one worker prunes quickly while the others' saves pile up" {
-  expect prune_regularly(piled_up(10, 5000)).size == 50
+  expect prune_regularly(piled_up(10, 5000, :quiet, :free)).size == 50
+}
+
+test "and so it does whatever those saves depend on, under each policy" {
+  set_time_limit(120s)
+  cluster = piled_up(6, 4000, each(Traffic.all), each(Policy.all))
+  expect prune_regularly(cluster).size >= 48
 }
