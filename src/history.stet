@@ -3,10 +3,40 @@ import ./state { State }
 
 pub data Save { name: Text, state: State, level: Size }
 
+// A state that has taken no more steps than an earlier one is the same state.
+pub spec fn comes_before(earlier: State, later: State) -> Bool {
+  (earlier.steps < later.steps or identical(earlier, later))
+    and earlier.sent.size == later.sent.size
+    and every to, count in earlier.sent { count <= later.sent[to] }
+    and earlier.inboxes.size == later.inboxes.size
+    and every from, inbox in earlier.inboxes { inbox.highest <= later.inboxes[from].highest }
+}
+
+pub spec fn are_in_order(saves: [Save]) -> Bool {
+  every later in 0..saves.size {
+    every earlier in 0..later {
+      comes_before(saves[earlier].state, saves[later].state)
+        and saves[earlier].level <= saves[later].level
+    }
+  }
+}
+
 // Its positions are the worker's saves, oldest first, and then its present state if it has done
 // anything since the last of them. A worker may have to report to every other at once, so this
 // shares the worker's own data, and a copy costs the same however much there is.
-pub data History { saves: Frozen<List<Save>>, unsaved: State? }
+pub type History { pub readonly saves: Frozen<List<Save>>, pub readonly unsaved: State? }
+  // Its counts only grow, so a round needn't read every save to be sure of that.
+  claim @saves.size > 0 and are_in_order(@saves)
+  claim if @unsaved is some(present) {
+    every save in @saves { comes_before(save.state, present) }
+  }
+
+pub fn History.new(saves: Frozen<List<Save>>, present: State) -> History {
+  proved require are_in_order(saves) and every save in saves { comes_before(save.state, present) }
+
+  newest = saves.last() else panic("a worker always has a save")
+  History { saves, unsaved: if present.steps > newest.state.steps { present } else { none } }
+}
 
 pub fn History.size(self) -> Size {
   @saves.size + if @unsaved is none { 0 } else { 1 }

@@ -200,7 +200,7 @@ fn Leader.order_restores(edit self) -> List<Reason> {
   claim identical(self, Leader { ..old self, unanswered: @unanswered })
 
   histories = List.filled_by(@worker_count, worker => @reports[worker])
-  survey = Survey.of(histories) else panic("a worker has a save, and its counts only grow")
+  survey = Survey.new(histories)
   plan = survey.plan() else panic("the saves that are kept always include a compatible set")
   prove are_reported(@reports, @worker_count, survey.histories) and is_plan(survey.histories, plan)
   for worker, position in plan.line {

@@ -2,7 +2,7 @@
 // that hasn't been sent.
 import ./history { History }
 
-part fallbacks, discards, proofs/line, proofs/fallbacks, proofs/discards
+part fallbacks, discards, proofs/fallbacks, proofs/discards
 
 // For each worker, a position in its history.
 pub type Line = List<Size>
@@ -125,7 +125,6 @@ pub type Survey {
   pub readonly histories: List<History>,
   listeners: List<List<Size>>,  // For each worker, those that have received anything from it.
 }
-  claim every history in @histories { history.saves.size > 0 }
   claim only_grows(@histories)
   claim @listeners.size == @histories.size
   claim every sender, listeners in @listeners { are_listeners(@histories, sender, listeners) }
@@ -138,12 +137,9 @@ spec fn are_listeners(histories: [History], sender: Int, listeners: [Size]) -> B
     }
 }
 
-// Returns none unless every worker has a save, and its counts only grow.
-pub fn Survey.of(take histories: List<History>) -> Survey? {
-  claim if result is some(survey) { identical(survey.histories, old histories) }
+pub fn Survey.new(take histories: List<History>) -> Survey {
+  claim identical(result.histories, old histories)
 
-  if not histories.all(history => is_well_formed(history, histories.size)) { return none }
-  proof growth_adds_up(histories)
   listeners = List.filled_by(histories.size, sender => listeners_of(histories, sender))
   Survey { histories, listeners }
 }
@@ -158,19 +154,6 @@ fn listeners_of(histories: [History], sender: Size) -> List<Size> {
   }
 
   listeners
-}
-
-fn is_well_formed(history: History, worker_count: Size) -> Bool {
-  history.saves.size > 0
-    and every at in 0..history.size() {
-      history.at(at).sent.size == worker_count and history.at(at).inboxes.size == worker_count
-    }
-    and every at in 1..history.size() {
-      every other in 0..worker_count {
-        history.at(at - 1).sent[other] <= history.at(at).sent[other]
-          and history.at(at - 1).inboxes[other].highest <= history.at(at).inboxes[other].highest
-      }
-    }
 }
 
 // Starts from everyone's latest state, and steps back until the states are compatible.

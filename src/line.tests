@@ -17,14 +17,14 @@ fn pair_state(worker: Size, sent_count: Size, heard_count: Size) -> State {
 }
 
 fn pair_history(worker: Size, counts: [(Size, Size)], save_count: Size) -> History {
+  require counts.map(count => count.0).is_sorted(), counts.map(count => count.1).is_sorted()
+
   states = counts.map(count => pair_state(worker, count.0, count.1))
   saves = states[..save_count].map(state => Save { name: "s", state, level: 0 })
-  History { saves: Frozen.of(saves), unsaved: states.get(save_count) }
+  History.new(Frozen.of(saves), states[states.size - 1])
 }
 
-fn pair_survey(first: History, second: History) -> Survey {
-  Survey.of([first, second]) else panic("the test's histories are well formed")
-}
+fn pair_survey(first: History, second: History) -> Survey { Survey.new([first, second]) }
 
 test "a message in flight forces nobody back" {
   survey = pair_survey(pair_history(0, [(0, 0), (1, 0)], 2), pair_history(1, [(0, 0)], 1))
@@ -49,12 +49,6 @@ test "there's no line if even the oldest saves disagree" {
   expect survey.recovery_line() is none
 }
 
-test "a history that shrinks, or has no save, is refused" {
-  other = pair_history(1, [(0, 0)], 1)
-  expect Survey.of([pair_history(0, [(1, 0), (0, 0)], 2), other]) is none
-  expect Survey.of([pair_history(0, [(0, 0)], 0), other]) is none
-}
-
 test "a save between two that are needed may be useless" {
   // The second worker sent early, and would lose that in a crash. The first worker's third save
   // is needed for its own crash, and its first for the other's, but its second never is.
@@ -70,7 +64,7 @@ test "even a worker's newest save may be useless" {
 }
 
 fn plan_for(workers: [Worker]) -> Plan {
-  Survey.of(workers.map(each => each.history()))?.plan() else panic("there's always a plan")
+  Survey.new(workers.map(each => each.history())).plan() else panic("there's always a plan")
 }
 
 // Where each state in the first worker's history is in the second's.

@@ -66,8 +66,7 @@ pub fn Team.recover(edit self, has_crashed: [Bool], round: Round) -> Line {
   }
 
   paused = List.filled_by(@workers.size, id => pause(@workers[id], has_crashed[id]))
-  survey = Survey.of(paused.map(each => each.history()))
-    else panic("a worker has a save, and its counts only grow")
+  survey = Survey.new(paused.map(each => each.history()))
   plan = survey.plan() else panic("the saves that are kept always include a compatible set")
   spec histories = survey.histories
   prove are_histories(@workers, has_crashed, histories)

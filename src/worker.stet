@@ -1,5 +1,5 @@
 // One worker's own data: its messages, when it saves, and going back to one of its saves.
-import ./history { History, Save }
+import ./history { History, Save, are_in_order, comes_before }
 import ./state { Inbox, State }
 
 pub type Policy =
@@ -63,24 +63,6 @@ pub spec fn Worker.follows(self, before: Worker) -> Bool {
     and @policy == before.policy
     and (@incarnation > before.incarnation and extends(@log, before.log)
       or @incarnation == before.incarnation and extends(before.log, @log))
-}
-
-// A state that has taken no more steps than an earlier one is the same state.
-spec fn comes_before(earlier: State, later: State) -> Bool {
-  (earlier.steps < later.steps or identical(earlier, later))
-    and earlier.sent.size == later.sent.size
-    and every to, count in earlier.sent { count <= later.sent[to] }
-    and earlier.inboxes.size == later.inboxes.size
-    and every from, inbox in earlier.inboxes { inbox.highest <= later.inboxes[from].highest }
-}
-
-spec fn are_in_order(saves: [Save]) -> Bool {
-  every later in 0..saves.size {
-    every earlier in 0..later {
-      comes_before(saves[earlier].state, saves[later].state)
-        and saves[earlier].level <= saves[later].level
-    }
-  }
 }
 
 // The history is the worker's real one: each of its saves, and then its present if that differs.
@@ -267,7 +249,7 @@ fn Worker.has_unsaved_work(self) -> Bool { @present.steps > @saves[@saves.size -
 pub fn Worker.history(self) -> History {
   claim @has_history(result)
 
-  History { saves: @saves, unsaved: if @has_unsaved_work() { @present } else { none } }
+  History.new(@saves, @present)
 }
 
 // Loses all that's in memory, and starts from the newest save.
@@ -325,16 +307,18 @@ pub fn Worker.keep_only(edit self, positions: [Size], first_spare: Size) -> List
   claim result == names_not_at(old @saves, positions, first_spare)
   claim identical(self, Worker { ..old self, saves: @saves })
 
+  older = @saves.first_items(first_spare)
   var kept = List<Save>(), discarded = List<Text>()
-  for position, save in @saves {
-    if position >= first_spare or positions.has(position) {
-      kept.push(save)
-    } else {
-      discarded.push(save.name)
-    }
+  for position, save in older {
+    if positions.has(position) { kept.push(save) } else { discarded.push(save.name) }
   }
 
-  @saves = Frozen.of(kept)
+  // When another worker prunes, all the saves are spare, and however many there are, none is read.
+  if not discarded.is_empty() {
+    kept.extend(@saves[older.size..])
+    @saves = Frozen.of(kept)
+  }
+
   discarded
 }
 
