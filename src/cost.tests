@@ -199,5 +199,7 @@ test "one worker prunes quickly while the others' saves pile up" {
 test "and so it does whatever those saves depend on, under each policy" {
   set_time_limit(120s)
   cluster = piled_up(6, 4000, each(Traffic.all), each(Policy.all))
-  expect prune_regularly(cluster).size >= 48
+
+  // Under `lean`, t0 may be skipped.
+  expect prune_regularly(cluster).last_items(47) == List.filled_by(47, turn => "t{turn + 1}")
 }

@@ -74,6 +74,14 @@ pub spec fn is_plan(histories: [History], plan: Plan) -> Bool {
     }
 }
 
+spec fn has_no_compatible_saves(histories: [History]) -> Bool {
+  every saved: Line {
+    if is_compatible(histories, saved) {
+      any worker in 0..saved.size { saved[worker] >= histories[worker].saves.size }
+    }
+  }
+}
+
 // Returns none if the saves couldn't recover from some crash.
 pub fn Survey.plan(self) -> Plan? {
   claim if result is some(plan) { is_plan(@histories, plan) }
@@ -91,13 +99,7 @@ pub fn Survey.plan(self) -> Plan? {
   }
 
   // There's a plan whenever the saves alone include a compatible set.
-  claim if result is none {
-    every saved: Line {
-      if is_compatible(@histories, saved) {
-        any worker in 0..saved.size { saved[worker] >= @histories[worker].saves.size }
-      }
-    }
-  }
+  claim if result is none { has_no_compatible_saves(@histories) }
 
   Trace { line, dependencies } = try @recovery_line()
   var fallbacks = List<Line>()

@@ -51,3 +51,9 @@ pub fn History.at(self, position: Int) -> read State {
     @saves[position].state
   }
 }
+
+// The first position at which the worker has sent this many messages to the receiver.
+pub fn History.first_with_sent(self, receiver: Size, count: Size) -> Size? {
+  position = @saves.partition_point(save => save.state.sent[receiver] < count)
+  if position < @size() and @at(position).sent[receiver] >= count { position } else { none }
+}

@@ -1,10 +1,12 @@
 // The leader's side of a round. None of this survives a crash, which starts a higher round.
+import ./decision { Decision }
 import ./history { History }
 import ./line { Dependency, Plan, Survey, is_plan }
 import ./protocol { Briefing, Order, Reason, Reply, Request, Standing, is_part_of }
 
 pub type Leader {
   pub readonly worker_count: Size,
+  pub readonly pruner: Size?,  // This is the leader's own worker, if the round is a prune.
   pub readonly unanswered: Map<Size, Request>,
   pub readonly reports: Map<Size, History> = Map(),
   pub readonly standings: Map<Size, Standing> = Map(),
@@ -40,7 +42,7 @@ pub spec fn Leader.is_ordering(self, plan: Plan, reasons: [Reason]) -> Bool {
   reasons.size == plan.dependencies.size
     and every at, reason in reasons { puts_into_words(@reports, plan.dependencies[at], reason) }
     and every worker in 0..@worker_count {
-      @unanswered.get(worker) is some(:restore(order)) and is_part_of(order, plan, worker)
+      @unanswered.get(worker) is some(:restore(order)) and is_part_of(order, plan, worker, @pruner)
     }
 }
 
@@ -73,6 +75,7 @@ pub spec fn Leader.is_briefing(self) -> Bool {
 // The leader has noted at most this one reply, and each request that's new follows from its notes.
 pub spec fn Leader.has_heard(self, before: Leader, from: Int, reply: Reply) -> Bool {
   @worker_count == before.worker_count
+    and @pruner == before.pruner
     and every worker, report in @reports {
       before.reports.get(worker) is some(known) and identical(known, report)
         or worker == from and reply is :paused(heard) and identical(heard, report)
@@ -94,7 +97,7 @@ pub spec fn Leader.calls_for(self, to: Int, request: Request) -> Bool {
       any plan: Plan {
         are_reported(@reports, @worker_count, histories)
           and is_plan(histories, plan)
-          and is_part_of(order, plan, to)
+          and is_part_of(order, plan, to, @pruner)
       }
     }
     :resume(briefing) => briefing.incarnations.size == @worker_count
@@ -113,10 +116,10 @@ pub spec fn Leader.is_starting(self, worker_count: Int) -> Bool {
     and every _, request in @unanswered { request is :pause }
 }
 
-pub fn Leader.new(worker_count: Size) -> Leader {
-  claim result.is_starting(worker_count)
+pub fn Leader.new(worker_count: Size, pruner: Size?) -> Leader {
+  claim result.is_starting(worker_count) and result.pruner == pruner
 
-  var leader = Leader { worker_count, unanswered: Map() }
+  var leader = Leader { worker_count, pruner, unanswered: Map() }
   for worker in 0..worker_count { leader.unanswered[worker] = :pause }
   leader
 }
@@ -199,22 +202,11 @@ fn Leader.order_restores(edit self) -> List<Reason> {
   claim every worker, request in @unanswered { @calls_for(worker, request) }
   claim identical(self, Leader { ..old self, unanswered: @unanswered })
 
-  histories = List.filled_by(@worker_count, worker => @reports[worker])
-  survey = Survey.new(histories)
-  plan = survey.plan() else panic("the saves that are kept always include a compatible set")
-  prove are_reported(@reports, @worker_count, survey.histories) and is_plan(survey.histories, plan)
-  for worker, position in plan.line {
-    invariant every to, request in @unanswered {
-      to < @worker_count and (to >= worker or @calls_for(to, request))
-    }
-
-    fallbacks = plan.fallbacks.map(fallback => fallback[worker])
-    @unanswered[worker] = :restore(Order { position, fallbacks })
-  }
-
-  reasons = plan.dependencies.map(dependency => @reason_for(dependency))
-  prove @is_ordering(plan, reasons)
-  reasons
+  survey = Survey.new(List.filled_by(@worker_count, worker => @reports[worker]))
+  Decision { orders, dependencies } = decision.decide(survey, @pruner)
+    else panic("the saves that are kept always include a compatible set")
+  for worker, order in take orders { @unanswered[worker] = :restore(order) }
+  dependencies.map(dependency => @reason_for(dependency))
 }
 
 fn Leader.reason_for(self, dependency: Dependency) -> Reason {

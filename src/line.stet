@@ -2,7 +2,7 @@
 // that hasn't been sent.
 import ./history { History }
 
-part fallbacks, discards, proofs/fallbacks, proofs/discards
+part fallbacks, pruning, discards, proofs/fallbacks, proofs/discards
 
 // For each worker, a position in its history.
 pub type Line = List<Size>

@@ -49,6 +49,12 @@ test "there's no line if even the oldest saves disagree" {
   expect survey.recovery_line() is none
 }
 
+test "a prune finds no outlook if the saves couldn't recover from a crash" {
+  // Only the first worker's unsaved work has sent what the second one's save remembers.
+  survey = pair_survey(pair_history(0, [(0, 0), (1, 0)], 1), pair_history(1, [(0, 1)], 1))
+  expect survey.plan() is none and survey.outlook(each(0, 1)) is none
+}
+
 test "a save between two that are needed may be useless" {
   // The second worker sent early, and would lose that in a crash. The first worker's third save
   // is needed for its own crash, and its first for the other's, but its second never is.
@@ -63,8 +69,17 @@ test "even a worker's newest save may be useless" {
   expect survey.plan()?.fallbacks == [[0, 0], [0, 0]]
 }
 
+// Also checks that a prune by any worker would find its part of that plan.
 fn plan_for(workers: [Worker]) -> Plan {
-  Survey.new(workers.map(each => each.history())).plan() else panic("there's always a plan")
+  survey = Survey.new(workers.map(each => each.history()))
+  plan = survey.plan() else panic("there's always a plan")
+  for id in 0..workers.size {
+    fallbacks = plan.fallbacks.map(fallback => fallback[id])
+    expect survey.outlook(id)
+      == Outlook { line: plan.line, dependencies: plan.dependencies, fallbacks }
+  }
+
+  plan
 }
 
 // Where each state in the first worker's history is in the second's.

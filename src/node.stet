@@ -28,6 +28,7 @@ pub type Node {
   pub readonly leader: Leader? = none,
   ticks_waited: Size = 0,
 }
+  claim if @leader is some(leading) { leading.pruner == @round.pruner() }
   claim every pub method { @worker.follows(old @worker) }
 
   // Only a packet can put a node to work. Otherwise it's at work only if it was already, in the
@@ -185,7 +186,7 @@ pub fn Node.start_round(edit self, prunes_to: u32 = 0) -> List<Effect> {
   claim @round.leader == @worker.id and @round.prunes_to == prunes_to
 
   @join(Round { number: @round.number + 1, leader: @worker.id, prunes_to })
-  @leader = Leader.new(@worker.present.sent.size)
+  @leader = Leader.new(@worker.present.sent.size, @round.pruner())
   @ask()
 }
 

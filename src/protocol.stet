@@ -19,6 +19,10 @@ pub data Round {
 
 pub Round is Ordered
 
+pub fn Round.pruner(self) -> Size? {
+  if @prunes_to == 0 { none } else { @leader }
+}
+
 // A worker keeps its saves from this position on, whether or not a recovery could need them.
 pub fn Round.first_spare(self, worker: Size, save_count: Size) -> Size {
   if @prunes_to == 0 { return save_count }
@@ -48,12 +52,14 @@ pub data Order {
   fallbacks: List<Size>,  // For each worker, where this one would go if that one crashed next.
 }
 
-// The order is this worker's part of the plan.
-pub spec fn is_part_of(order: Order, plan: Plan, worker: Int) -> Bool {
+// The order is this worker's part of the plan. While another prunes, a worker keeps all its saves,
+// so it needn't be told its fallbacks.
+pub spec fn is_part_of(order: Order, plan: Plan, worker: Int, pruner: Size?) -> Bool {
   plan.line.get(worker) == order.position
-    and order.fallbacks.size == plan.fallbacks.size
-    and every crashed, fallback in plan.fallbacks {
-      fallback.get(worker) == order.fallbacks[crashed]
+    and if pruner is none or pruner == worker {
+      order.fallbacks.size == plan.fallbacks.size and every crashed, fallback in plan.fallbacks {
+        fallback.get(worker) == order.fallbacks[crashed]
+      }
     }
 }
 

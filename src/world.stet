@@ -84,7 +84,7 @@ spec fn is_ordered(pauses: Pauses, count: Int, round: Round, id: Int, order: Ord
     any plan: Plan {
       are_real(pauses, count, round, histories)
         and is_plan(histories, plan)
-        and is_part_of(order, plan, id)
+        and is_part_of(order, plan, id, round.pruner())
     }
   }
 }

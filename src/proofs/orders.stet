@@ -100,6 +100,7 @@ proof fn notes_stay_real(
   reply: Reply,
 ) {
   require has_real_notes(pauses, count, round, before), before.worker_count == count
+  require before.pruner == round.pruner()
   require if reply is :paused(report) { is_real(pauses, round, from, report) }
   require after.has_heard(before, from, reply)
   claim has_real_notes(pauses, count, round, after)
