@@ -203,3 +203,15 @@ test "and so it does whatever those saves depend on, under each policy" {
   // Under `lean`, t0 may be skipped.
   expect prune_regularly(cluster).last_items(47) == List.filled_by(47, turn => "t{turn + 1}")
 }
+
+// A round sends a few packets to each worker. This allows for those, but not for work on each pair
+// of workers.
+const round_limits = tasks.Limits { cpu: :total(600ms) }
+
+test "a rolling restart is quick, and so is a prune by each worker in turn" {
+  set_time_limit(120s)
+  deeds: List<Text> = each(["crashes"], ["saves s", "prunes to 1"])
+  var lines: List<Text> = [workers_line(1000)]
+  for id in 0..20 { lines += deeds.map(deed => "w{id} {deed}") }
+  _ = tell_within(round_limits, lines)
+}
