@@ -1,7 +1,7 @@
 // Long scripts have to run in memory and time that are in proportion to them.
 import random
 import tasks
-import ./cluster { Cluster }
+import ./cluster { Cause, Cluster, Trigger }
 import ./network { Network }
 import ./script
 import ./story
@@ -214,4 +214,23 @@ test "a rolling restart is quick, and so is a prune by each worker in turn" {
   var lines: List<Text> = [workers_line(1000)]
   for id in 0..20 { lines += deeds.map(deed => "w{id} {deed}") }
   _ = tell_within(round_limits, lines)
+}
+
+test "and so is any round among workers that each talk to a few" {
+  set_time_limit(120s)
+  (cause, traffic) = (each(Cause.crash, Cause.tidy, Cause.prune(1)), each(Traffic.all))
+  var cluster = piled_up(1000, 2, traffic, each(Policy.all))
+
+  // While each crash would topple everyone, the whole plan has a million entries. A prune doesn't
+  // need those, but for other rounds, everyone saves. Under `lean`, that may take two lines.
+  if cause is not :prune(_) {
+    for id in 0..1000 {
+      for name in ["t1", "t2"] { _ = cluster.save(id, name) }
+    }
+  }
+
+  tasks.isolated(round_limits, () => {
+    var own = copy cluster
+    for worker in 1..=20 { _ = own.run_incident([Trigger { worker, cause, tick: 0 }]) }
+  })
 }
