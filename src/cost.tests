@@ -213,7 +213,8 @@ test "a rolling restart is quick, and so is a prune by each worker in turn" {
   deeds: List<Text> = each(["crashes"], ["saves s", "prunes to 1"])
   var lines: List<Text> = [workers_line(1000)]
   for id in 0..20 { lines += deeds.map(deed => "w{id} {deed}") }
-  _ = tell_within(round_limits, lines)
+  text = tell_within(round_limits, lines)
+  expect text.count(" restarts on another machine") + text.count(" prunes start.") == 20
 }
 
 test "and so is any round among workers that each talk to a few" {
@@ -229,8 +230,9 @@ test "and so is any round among workers that each talk to a few" {
     }
   }
 
-  tasks.isolated(round_limits, () => {
+  expect tasks.isolated(round_limits, () => {
     var own = copy cluster
     for worker in 1..=20 { _ = own.run_incident([Trigger { worker, cause, tick: 0 }]) }
+    own.nodes.all(each => each.is_idle())
   })
 }

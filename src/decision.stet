@@ -1,6 +1,6 @@
 // Turns a round's survey into an order for each worker.
 import ./line { Dependency, Outlook, Plan, Survey, is_plan }
-import ./protocol { Order, is_part_of }
+import ./protocol { Fallback, Order, is_part_of }
 
 pub data Decision { orders: List<Order>, dependencies: List<Dependency> }
 
@@ -26,16 +26,29 @@ pub fn decide(survey: Survey, pruner: Size?) -> Decision? {
 }
 
 fn for_all(plan: Plan) -> Decision {
-  orders = List.filled_by(plan.line.size, worker => Order {
-    position: plan.line[worker],
-    fallbacks: plan.fallbacks.map(fallback => fallback[worker]),
-  })
+  var orders = plan.line.map(position => Order { position, fallbacks: [] })
+  for crashed, fallback in plan.fallbacks {
+    orders[crashed].fallbacks.push(Fallback { crashed, position: fallback[crashed] })
+
+    // Most crashes move nobody, and it's much quicker to compare whole lines than each position.
+    if fallback == plan.line { continue }
+    for worker, position in fallback {
+      if position != plan.line[worker] and worker != crashed {
+        orders[worker].fallbacks.push(Fallback { crashed, position })
+      }
+    }
+  }
 
   Decision { orders, dependencies: plan.dependencies }
 }
 
 fn for_prune(outlook: Outlook, pruner: Size) -> Decision {
   var orders = outlook.line.map(position => Order { position, fallbacks: [] })
-  orders[pruner].fallbacks = outlook.fallbacks
+  for crashed, position in outlook.fallbacks {
+    if crashed == pruner or position != outlook.line[pruner] {
+      orders[pruner].fallbacks.push(Fallback { crashed, position })
+    }
+  }
+
   Decision { orders, dependencies: outlook.dependencies }
 }

@@ -127,7 +127,9 @@ fn Survey.fallback(self, line: [Size], crashed: Size) -> Line? {
     }
   }
 
+  newest_save = @histories[crashed].saves.size - 1
   var limit = copy line
-  limit[crashed] = min(line[crashed], @histories[crashed].saves.size - 1)
+  if line[crashed] <= newest_save { return limit }
+  limit[crashed] = newest_save
   (try @settle(limit, [crashed])).line
 }

@@ -57,7 +57,7 @@ pub spec fn Leader.has_planned(self, reasons: [Reason]) -> Bool {
   }
 }
 
-// Every worker is being told each one's incarnation, and what each has received from it.
+// Every worker is being told each one's incarnation, and what each has received.
 pub spec fn Leader.is_briefing(self) -> Bool {
   every sender in 0..@worker_count {
     @unanswered.get(sender) is some(:resume(briefing))
@@ -66,8 +66,7 @@ pub spec fn Leader.is_briefing(self) -> Bool {
       and every worker in 0..@worker_count {
         @standings.get(worker) is some(standing)
           and briefing.incarnations[worker] == standing.incarnation
-          and sender < standing.inboxes.size
-          and identical(briefing.inboxes[worker], standing.inboxes[sender])
+          and identical(briefing.inboxes[worker], standing.inboxes)
       }
   }
 }
@@ -229,13 +228,12 @@ fn Leader.order_resumes(edit self) {
   claim every worker, request in @unanswered { @calls_for(worker, request) }
   claim identical(self, Leader { ..old self, unanswered: @unanswered })
 
-  incarnations = List.filled_by(@worker_count, worker => @standings[worker].incarnation)
-  for sender in 0..@worker_count {
-    invariant every worker, request in @unanswered {
-      worker < @worker_count and (worker >= sender or @calls_for(worker, request))
-    }
-
-    inboxes = List.filled_by(@worker_count, worker => @standings[worker].inboxes[sender])
-    @unanswered[sender] = :resume(Briefing { incarnations, inboxes })
+  briefing = Briefing {
+    incarnations: Frozen.of(
+      List.filled_by(@worker_count, worker => @standings[worker].incarnation)
+    ),
+    inboxes: Frozen.of(List.filled_by(@worker_count, worker => @standings[worker].inboxes)),
   }
+
+  for worker in 0..@worker_count { @unanswered[worker] = :resume(briefing) }
 }

@@ -140,17 +140,17 @@ spec fn are_listeners(histories: [History], sender: Int, listeners: [Size]) -> B
 pub fn Survey.new(take histories: List<History>) -> Survey {
   claim identical(result.histories, old histories)
 
-  listeners = List.filled_by(histories.size, sender => listeners_of(histories, sender))
+  listeners = listeners_in(histories)
   Survey { histories, listeners }
 }
 
-fn listeners_of(histories: [History], sender: Size) -> List<Size> {
-  claim are_listeners(histories, sender, result)
+fn listeners_in(histories: [History]) -> List<List<Size>> {
+  claim result.size == histories.size
+  claim every sender, listeners in result { are_listeners(histories, sender, listeners) }
 
-  var listeners = List<Size>()
+  var listeners = List.filled(histories.size, List<Size>())
   for receiver, history in histories {
-    latest = history.at(history.size() - 1)
-    if latest.inboxes[sender].highest > 0 { listeners.push(receiver) }
+    for sender in history.at(history.size() - 1).senders { listeners[sender].push(receiver) }
   }
 
   listeners
@@ -223,13 +223,9 @@ fn Survey.settle(self, limit: [Size], suspects: [Size]) -> Trace? {
     }
 
     sender = queue[next]
+    cleared[sender] = @next_orphan(line, sender, cleared[sender])
     receiver = @listeners[sender].get(cleared[sender]) else {
       next += 1
-      continue
-    }
-
-    if not @has_orphan(line, receiver, sender) {
-      cleared[sender] += 1
       continue
     }
 
@@ -249,8 +245,17 @@ fn Survey.settle(self, limit: [Size], suspects: [Size]) -> Trace? {
   Trace { line, dependencies }
 }
 
-// Whether the receiver has a message which the sender hasn't sent.
-fn Survey.has_orphan(self, line: [Size], receiver: Size, sender: Size) -> Bool {
-  @histories[receiver].at(line[receiver]).inboxes[sender].highest
-    > @histories[sender].at(line[sender]).sent[receiver]
+// The place among the sender's listeners of the next one that has a message which it hasn't sent.
+// If none has, this is their number.
+fn Survey.next_orphan(self, line: [Size], sender: Size, first: Size) -> Size {
+  listeners = @listeners[sender]
+  counts = @histories[sender].at(line[sender]).sent.value
+  for at in first..listeners.size {
+    receiver = listeners[at]
+    if @histories[receiver].at(line[receiver]).inboxes[sender].highest > counts[receiver] {
+      return at
+    }
+  }
+
+  listeners.size
 }

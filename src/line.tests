@@ -7,12 +7,8 @@ import ./worker { Policy, Worker }
 // The state of one of two workers, by what it has sent to the other and heard from it.
 fn pair_state(worker: Size, sent_count: Size, heard_count: Size) -> State {
   var then = State.new(2)
-  then.steps = sent_count + heard_count
-  then.sent.edit_value(sent => { sent[1 - worker] = sent_count })
-  for number in 1..=heard_count {
-    then.inboxes.edit_value(inboxes => inboxes[1 - worker].add(number, "m"))
-  }
-
+  for _ in 0..sent_count { then.count_send(1 - worker) }
+  for number in 1..=heard_count { then.accept(1 - worker, number, "m") }
   then
 }
 
@@ -91,6 +87,12 @@ fn places_in(kept: Worker, all: Worker) -> List<Size> {
   places
 }
 
+fn resume_all(edit workers: List<Worker>) {
+  incarnations = Frozen.of(workers.map(each => each.incarnation))
+  inboxes = workers.map(each => each.present.inboxes)
+  for edit each in workers { _ = each.resume(incarnations, inboxes) }
+}
+
 // Recovers both clusters, though only the first discards.
 fn recover_both(edit kept: List<Worker>, edit all: List<Worker>, round: Round) -> Recovery {
   recovery = Recovery {
@@ -111,11 +113,8 @@ fn recover_both(edit kept: List<Worker>, edit all: List<Worker>, round: Round) -
     expect kept[id].present == all[id].present
   }
 
-  for id in 0..all.size {
-    _ = all[id].resume(all.map(each => each.incarnation), [])
-    _ = kept[id].resume(kept.map(each => each.incarnation), [])
-  }
-
+  resume_all(edit all)
+  resume_all(edit kept)
   recovery
 }
 

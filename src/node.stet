@@ -83,7 +83,7 @@ pub spec fn has_carried_out(before: Worker, round: Round, order: Order, after: W
   identical(after.present, before.state_at(order.position))
     and identical(
       after.saves,
-      saves_at(left, order.fallbacks, round.first_spare(before.id, left.size)),
+      saves_at(left, order.needed_saves(), round.first_spare(before.id, left.size)),
     )
 }
 
@@ -94,12 +94,12 @@ pub proof fn pruning_spares_the_rest(before: Worker, round: Round, order: Order,
 
   spec left = before.saves.first_items(order.position + 1)
   claim if round.prunes_to == 0 {
-    identical(after.saves, saves_at(left, order.fallbacks, left.size))
+    identical(after.saves, saves_at(left, order.needed_saves(), left.size))
   } else if before.id == round.leader {
     identical(after.saves.last_items(round.prunes_to), left.last_items(round.prunes_to))
       and identical(
         after.saves,
-        saves_at(left, order.fallbacks, max(left.size - round.prunes_to, 0)),
+        saves_at(left, order.needed_saves(), max(left.size - round.prunes_to, 0)),
       )
   } else {
     identical(after.saves, left)
@@ -316,7 +316,8 @@ fn Node.restore(edit self, order: Order) -> Effect {
   spec left = (old @worker.saves).first_items(order.position + 1)
   claim has_carried_out(old @worker, @round, order, @worker)
   claim result is :sorted_saves(_, discarded)
-    and discarded == names_not_at(left, order.fallbacks, @round.first_spare(@worker.id, left.size))
+    and discarded
+      == names_not_at(left, order.needed_saves(), @round.first_spare(@worker.id, left.size))
 
   @phase = :restored
   @worker.go_to(order.position)
@@ -324,15 +325,14 @@ fn Node.restore(edit self, order: Order) -> Effect {
   var kept = List<KeptSave>()
   for position, save in @worker.saves[..first_spare] {
     var needed_for = List<Size>()
-    for crashed, fallback in order.fallbacks {
-      stays_put = fallback == order.position and crashed != @worker.id
-      if fallback == position and not stays_put { needed_for.push(crashed) }
+    for fallback in order.fallbacks {
+      if fallback.position == position { needed_for.push(fallback.crashed) }
     }
 
     if not needed_for.is_empty() { kept.push(KeptSave { name: save.name, needed_for }) }
   }
 
-  :sorted_saves(kept, @worker.keep_only(order.fallbacks, first_spare))
+  :sorted_saves(kept, @worker.keep_only(order.needed_saves(), first_spare))
 }
 
 fn Node.hear(edit self, from: Size, take reply: Reply) -> List<Effect> {

@@ -5,7 +5,7 @@
 // until everyone is on the recovery line.
 import ./history { History }
 import ./line { Plan }
-import ./state { Inbox }
+import ./state { Inboxes }
 
 // How many of its newest saves a worker keeps when it prunes.
 pub type SpareCount = u32 where it >= 1
@@ -46,10 +46,22 @@ pub fn Body.kind(self) -> Text {
   }
 }
 
+// Where a worker would go back to if this one crashed next.
+pub data Fallback { crashed: Size, position: Size }
+
 // These are positions in the history that the node reported.
 pub data Order {
   position: Size,
-  fallbacks: List<Size>,  // For each worker, where this one would go if that one crashed next.
+  // This leaves out any other worker whose crash wouldn't move this one.
+  fallbacks: List<Fallback>,
+}
+
+pub fn Order.needed_saves(self) -> List<Size> { @fallbacks.map(fallback => fallback.position) }
+
+// The crash would send the worker back to this position.
+pub spec fn sends_back(plan: Plan, worker: Int, fallback: Fallback) -> Bool {
+  plan.fallbacks.get(fallback.crashed)?.get(worker) == fallback.position
+    and (fallback.crashed == worker or plan.line.get(worker) != fallback.position)
 }
 
 // The order is this worker's part of the plan. While another prunes, a worker keeps all its saves,
@@ -57,16 +69,16 @@ pub data Order {
 pub spec fn is_part_of(order: Order, plan: Plan, worker: Int, pruner: Size?) -> Bool {
   plan.line.get(worker) == order.position
     and if pruner is none or pruner == worker {
-      order.fallbacks.size == plan.fallbacks.size and every crashed, fallback in plan.fallbacks {
-        fallback.get(worker) == order.fallbacks[crashed]
+      every fallback: Fallback {
+        order.fallbacks.has(fallback) == sends_back(plan, worker, fallback)
       }
     }
 }
 
-pub data Standing { incarnation: Size, inboxes: Frozen<List<Inbox>> }
+pub data Standing { incarnation: Size, inboxes: Inboxes }
 
-// Each worker's incarnation, and what each has received from the node that this goes to.
-pub data Briefing { incarnations: List<Size>, inboxes: List<Inbox> }
+// Each worker's incarnation and inboxes. All the nodes share one copy.
+pub data Briefing { incarnations: Frozen<List<Size>>, inboxes: Frozen<List<Inboxes>> }
 
 // Why a worker has to go further back: it has received a message that the sender hasn't sent.
 pub data Reason {

@@ -57,9 +57,10 @@ fn Survey.catch_up(self, start: [Size], suspects: [Size]) -> Line? {
   var next: Size = 0
   while next < queue.size {
     receiver = queue[next]
-    for sender in 0..line.size {
-      if not @has_orphan(line, receiver, sender) { continue }
-      number = @histories[receiver].at(line[receiver]).inboxes[sender].highest
+    then = @histories[receiver].at(line[receiver])
+    for sender in then.senders {
+      number = then.inboxes[sender].highest
+      if number <= @histories[sender].at(line[sender]).sent[receiver] { continue }
       line[sender] = try @histories[sender].first_with_sent(receiver, number)
       queue.push(sender)
     }

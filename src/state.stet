@@ -64,17 +64,39 @@ pub proof fn highest_reveals_unsent_messages(inbox: Inbox, sent: Size) {
   prove if inbox.highest > sent { inbox.has(inbox.highest) }
 }
 
-// Both lists have an item for each worker. Saves and packets share them until they change.
-pub data State {
-  steps: Size,  // This counts the messages sent and received.
-  sent: Frozen<List<Size>>,
-  inboxes: Frozen<List<Inbox>>,
+// A worker's inbox for each sender.
+pub type Inboxes = Frozen<List<Inbox>>
+
+// Saves and packets share these lists until they change.
+pub type State {
+  pub readonly steps: Size,               // This counts the messages sent and received.
+  pub readonly sent: Frozen<List<Size>>,  // This has a count for each worker.
+  pub readonly inboxes: Inboxes,
+  // A round only looks at the workers that this one has had dealings with.
+  pub readonly receivers: Frozen<List<Size>>,
+  pub readonly senders: Frozen<List<Size>>,
 }
+  claim every receiver, count in @sent { count == 0 or @receivers.has(receiver) }
+  claim every sender, inbox in @inboxes { inbox.highest == 0 or @senders.has(sender) }
 
 pub fn State.new(worker_count: Size) -> State {
   State {
     steps: 0,
     sent: Frozen.of(List.filled(worker_count, Size(0))),
     inboxes: Frozen.of(List.filled(worker_count, Inbox.new())),
+    receivers: Frozen.of(List<Size>()),
+    senders: Frozen.of(List<Size>()),
   }
+}
+
+pub fn State.count_send(edit self, to: Size) {
+  if @sent[to] == 0 { @receivers.edit_value(receivers => receivers.push(to)) }
+  @sent.edit_value(sent => { sent[to] += 1 })
+  @steps += 1
+}
+
+pub fn State.accept(edit self, from: Size, number: Size, name: Str) {
+  if @inboxes[from].highest == 0 { @senders.edit_value(senders => senders.push(from)) }
+  @inboxes.edit_value(inboxes => inboxes[from].add(number, name))
+  @steps += 1
 }

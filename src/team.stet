@@ -8,7 +8,7 @@ import ./line {
   only_grows,
 }
 import ./protocol { Round }
-import ./state { State }
+import ./state { Inboxes, State }
 import ./worker { Message, Policy, Receipt, Worker }
 
 part proofs/cuts
@@ -75,13 +75,15 @@ pub fn Team.recover(edit self, has_crashed: [Bool], round: Round) -> Line {
   prove every id, each in restored { has_gone_back(@workers[id], plan.line[id], each) }
   prove are_on_line(restored, histories, plan.line)
   proof going_back_keeps_cuts(@workers, restored, histories, plan)
-  incarnations = restored.map(each => each.incarnation)
+  incarnations = Frozen.of(restored.map(each => each.incarnation))
+  inboxes = restored.map(each => each.present.inboxes)
   resumed = List.filled_by(restored.size, id => {
     discard_and_resume(
       restored[id],
       plan.fallbacks.map(fallback => fallback[id]),
       round,
       incarnations,
+      inboxes,
     )
   })
 
@@ -113,12 +115,18 @@ fn restore(before: Worker, position: Size) -> Worker {
   after
 }
 
-fn discard_and_resume(before: Worker, kept: [Size], round: Round, incarnations: [Size]) -> Worker {
+fn discard_and_resume(
+  before: Worker,
+  kept: [Size],
+  round: Round,
+  incarnations: Frozen<List<Size>>,
+  inboxes: [Inboxes],
+) -> Worker {
   claim has_only_discarded(before, result) and result.policy == before.policy
   claim every position in kept { has_kept(before, position, result) }
 
   var after = copy before
   _ = after.keep_only(kept, round.first_spare(after.id, after.saves.size))
-  _ = after.resume(incarnations, [])
+  _ = after.resume(incarnations, inboxes)
   after
 }

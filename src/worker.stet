@@ -1,6 +1,6 @@
 // One worker's own data: its messages, when it saves, and going back to one of its saves.
 import ./history { History, Save, are_in_order, comes_before }
-import ./state { Inbox, State }
+import ./state { Inbox, Inboxes, State }
 
 pub type Policy =
   | free    // A worker only saves when it's told to.
@@ -37,9 +37,10 @@ pub type Worker {
   log: List<List<LogEntry>>,  // What was sent to each worker. Only what's before a save survives.
   // These are in memory.
   pub readonly present: State,
-  pub readonly level: Size,  // Under `free`, nothing depends on this.
+  pub readonly level: Size,             // Under `free`, nothing depends on this.
   pub readonly stand_in: Text? = none,  // This forced save stands in for the next `saves` line.
-  pub readonly known_incarnations: List<Size>,  // This is empty from a crash until it resumes.
+  // This is empty from a crash until it resumes.
+  pub readonly known_incarnations: Frozen<List<Size>>,
 }
   // The saves are in order, and the present comes after them all.
   claim every save in @saves { comes_before(save.state, @present) }
@@ -97,11 +98,13 @@ pub spec fn Worker.stands_by(self, message: Message) -> Bool {
 }
 
 // The worker stands by the message, and its receiver's inbox lacks it.
-pub spec fn Worker.is_in_flight(self, inboxes: [Inbox], message: Message) -> Bool {
-  @stands_by(message) and inboxes.get(message.to) is some(inbox) and not inbox.has(message.number)
+pub spec fn Worker.is_in_flight(self, inboxes: [Inboxes], message: Message) -> Bool {
+  @stands_by(message)
+    and inboxes.get(message.to)?.get(@id) is some(inbox)
+    and not inbox.has(message.number)
 }
 
-spec fn Worker.has_in_flight(self, inboxes: [Inbox], messages: [Message]) -> Bool {
+spec fn Worker.has_in_flight(self, inboxes: [Inboxes], messages: [Message]) -> Bool {
   every message: Message { messages.has(message) == @is_in_flight(inboxes, message) }
 }
 
@@ -118,7 +121,7 @@ pub fn Worker.new(id: Size, worker_count: Size, policy: Policy = :free) -> Worke
     log: List.filled(worker_count, List<LogEntry>()),
     present,
     level: 0,
-    known_incarnations: List.filled(worker_count, 0),
+    known_incarnations: Frozen.of(List.filled(worker_count, Size(0))),
   }
 }
 
@@ -133,8 +136,7 @@ pub fn Worker.send(edit self, name: Str, to: Size) -> Message {
   claim identical(self, Worker { ..old self, log: @log, present: @present })
 
   @log[to].push(LogEntry { name, level: @level })
-  @present.sent.edit_value(sent => { sent[to] += 1 })
-  @present.steps += 1
+  @present.count_send(to)
   @message(to, @present.sent[to])
 }
 
@@ -210,8 +212,7 @@ pub fn Worker.receive(edit self, message: Message, line_number: Int) -> Receipt 
     }
   }
 
-  @present.inboxes.edit_value(inboxes => inboxes[message.from].add(message.number, message.name))
-  @present.steps += 1
+  @present.accept(message.from, message.number, message.name)
   :accepted
 }
 
@@ -259,7 +260,7 @@ pub fn Worker.restart(edit self) {
   claim @level == @saves[@saves.size - 1].level and @stand_in is none
   claim @known_incarnations.is_empty()
 
-  @known_incarnations.clear()
+  @known_incarnations = Frozen.of(List<Size>())
   @restore(@saves.size - 1)
 }
 
@@ -352,9 +353,13 @@ pub spec fn names_not_at(saves: [Save], positions: [Size], first_spare: Int) -> 
   }
 }
 
-// Learns everyone's incarnation after a recovery, and what each has received from this worker.
+// Learns everyone's incarnation after a recovery, and what each has received.
 // Returns the messages to send again. If nobody has rolled back, those in flight are still good.
-pub fn Worker.resume(edit self, incarnations: [Size], inboxes: [Inbox]) -> List<Message> {
+pub fn Worker.resume(
+  edit self,
+  incarnations: Frozen<List<Size>>,
+  inboxes: [Inboxes],
+) -> List<Message> {
   claim @known_incarnations == incarnations
   claim identical(self, Worker { ..old self, known_incarnations: @known_incarnations })
   claim if old @known_incarnations == incarnations {
@@ -364,9 +369,9 @@ pub fn Worker.resume(edit self, incarnations: [Size], inboxes: [Inbox]) -> List<
   }
 
   if @known_incarnations == incarnations { return [] }
-  @known_incarnations = copy incarnations
+  @known_incarnations = incarnations
   var resent = List<Message>()
-  for to, inbox in inboxes { resent.append(@in_flight(to, inbox)) }
+  for to in @present.receivers { resent.append(@in_flight(to, inboxes[to][@id])) }
   resent
 }
 

@@ -1,7 +1,7 @@
 fn resume_both(edit ann: Worker, edit bob: Worker) -> List<Message> {
-  incarnations = [ann.incarnation, bob.incarnation]
-  ann.resume(incarnations, [ann.present.inboxes[0], bob.present.inboxes[0]])
-    + bob.resume(incarnations, [ann.present.inboxes[1], bob.present.inboxes[1]])
+  incarnations = Frozen.of([ann, bob].map(each => each.incarnation))
+  inboxes = [ann.present.inboxes, bob.present.inboxes]
+  ann.resume(incarnations, inboxes) + bob.resume(incarnations, inboxes)
 }
 
 test "a message is only counted once" {

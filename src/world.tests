@@ -41,7 +41,7 @@ test "an old round's briefing doesn't put a node back to work" {
   for at in 0..old_count { world.deliver_packet(at) }
   expect world.nodes[1].phase is :paused
   world.finish(old_count)
-  expect world.nodes.all(each => each.is_idle() and each.worker.known_incarnations == [0, 1])
+  expect world.nodes.all(each => each.is_idle() and each.worker.known_incarnations.value == [0, 1])
 }
 
 test "a prune that overtakes a crash's round finishes that recovery" {
