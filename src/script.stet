@@ -47,18 +47,25 @@ fn Parser.mistake(self, problem: Str) -> Mistake { Mistake { line_number: @line_
 fn Parser.without_comment(self, raw: [u8]) -> Text {
   unmarked = if @line_number == 1 { raw.strip_prefix("\u{feff}") else raw } else { raw }
   (before, comment) = unmarked.cut('#')
-  text = with_ascii_spaces(before.utf8() else fail @mistake("this isn't UTF-8"))
-  line = text.words().list().join(" ")
-  if line.chars.any(char => char.is_unsafe_to_print()) {
-    fail @mistake("this has a control character")
+  text = before.utf8() else fail @mistake("this isn't UTF-8")
+  var line = single_spaced(text)
+
+  // Most lines are printable ASCII, and it's quicker not to decode those.
+  if not line.bytes.all(byte => byte is ' '..='~') {
+    line = single_spaced(with_ascii_spaces(line))
+    if line.chars.any(char => char.is_unsafe_to_print()) {
+      fail @mistake("this has a control character")
+    }
   }
 
-  if comment is not none and text.trim_end().size == text.size and not text.is_empty() {
+  if comment is not none and text.chars.last() is some(last) and not last.is_space() {
     fail @mistake("a name can't contain #, and a comment needs a space before it")
   }
 
   line
 }
+
+fn single_spaced(text: Str) -> Text { text.words().list().join(" ") }
 
 // `Char.is_space` won't do here, since it includes some control characters, which are refused.
 fn is_unicode_space(char: Char) -> Bool {
@@ -66,7 +73,6 @@ fn is_unicode_space(char: Char) -> Bool {
 }
 
 fn with_ascii_spaces(text: Str) -> Text {
-  if text.is_ascii() { return text }
   var plain = ""
   for char in text.chars {
     plain.push_char(if is_unicode_space(char) { ' ' } else { char })
