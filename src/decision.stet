@@ -1,5 +1,6 @@
 // Turns a round's survey into an order for each worker.
-import ./line { Dependency, Outlook, Plan, Survey, is_plan }
+import ./history { History }
+import ./line { Dependency, Outlook, Plan, Survey, is_outlook, is_plan, saves_left }
 import ./protocol { Fallback, Order, is_part_of }
 
 pub data Decision { orders: List<Order>, dependencies: List<Dependency> }
@@ -25,7 +26,34 @@ pub fn decide(survey: Survey, pruner: Size?) -> Decision? {
   }
 }
 
+// An order leaves out the crashes that wouldn't move its worker, but it still names just the saves
+// that are on one of the plan's fallbacks.
+pub proof fn order_keeps_what_the_plan_does(
+  histories: [History],
+  plan: Plan,
+  worker: Size,
+  order: Order,
+) {
+  require is_plan(histories, plan), is_part_of(order, plan, worker, none)
+  claim every position in 0..saves_left(histories, plan.line, worker) {
+    order.needed_saves().has(position)
+      == any fallback in plan.fallbacks { fallback.get(worker) == position }
+  }
+
+  prove every crashed, fallback in plan.fallbacks {
+    if fallback[worker] < saves_left(histories, plan.line, worker) {
+      order.needed_saves().has(fallback[worker])
+    }
+  } by {
+    // If the worker stays where it is, that's a save, and its own crash would leave it there too.
+    spec culprit = if fallback[worker] == plan.line[worker] { worker } else { crashed }
+    prove order.fallbacks.has(Fallback { crashed: culprit, position: fallback[worker] })
+  }
+}
+
 fn for_all(plan: Plan) -> Decision {
+  claim result.follows(plan, none)
+
   var orders = plan.line.map(position => Order { position, fallbacks: [] })
   for crashed, fallback in plan.fallbacks {
     orders[crashed].fallbacks.push(Fallback { crashed, position: fallback[crashed] })
@@ -43,8 +71,19 @@ fn for_all(plan: Plan) -> Decision {
 }
 
 fn for_prune(outlook: Outlook, pruner: Size) -> Decision {
+  require pruner < outlook.line.size
+  claim every plan: Plan {
+    if is_outlook(plan, pruner, outlook) { result.follows(plan, pruner) }
+  }
+
   var orders = outlook.line.map(position => Order { position, fallbacks: [] })
   for crashed, position in outlook.fallbacks {
+    invariant every fallback: Fallback {
+      orders[pruner].fallbacks.has(fallback)
+        == (outlook.fallbacks[..crashed].get(fallback.crashed) == fallback.position
+          and (fallback.crashed == pruner or fallback.position != outlook.line[pruner]))
+    }
+
     if crashed == pruner or position != outlook.line[pruner] {
       orders[pruner].fallbacks.push(Fallback { crashed, position })
     }

@@ -54,6 +54,11 @@ pub fn History.at(self, position: Int) -> read State {
 
 // The first position at which the worker has sent this many messages to the receiver.
 pub fn History.first_with_sent(self, receiver: Size, count: Size) -> Size? {
+  claim if result is some(position) { position < @size() }
+  claim every at in 0..@size() {
+    ((@at(at).sent.get(receiver) else 0) >= count) == (result is some(position) and position <= at)
+  }
+
   position = @saves.partition_point(save => save.state.sent[receiver] < count)
   if position < @size() and @at(position).sent[receiver] >= count { position } else { none }
 }

@@ -235,5 +235,11 @@ fn Leader.order_resumes(edit self) {
     inboxes: Frozen.of(List.filled_by(@worker_count, worker => @standings[worker].inboxes)),
   }
 
-  for worker in 0..@worker_count { @unanswered[worker] = :resume(briefing) }
+  for worker in 0..@worker_count {
+    invariant every to, request in @unanswered {
+      to < @worker_count and (to >= worker or @calls_for(to, request))
+    }
+
+    @unanswered[worker] = :resume(briefing)
+  }
 }

@@ -2,7 +2,7 @@
 // that hasn't been sent.
 import ./history { History }
 
-part fallbacks, pruning, discards, proofs/fallbacks, proofs/discards
+part fallbacks, pruning, discards, proofs/fallbacks, proofs/pruning, proofs/discards
 
 // For each worker, a position in its history.
 pub type Line = List<Size>
@@ -150,7 +150,23 @@ fn listeners_in(histories: [History]) -> List<List<Size>> {
 
   var listeners = List.filled(histories.size, List<Size>())
   for receiver, history in histories {
-    for sender in history.at(history.size() - 1).senders { listeners[sender].push(receiver) }
+    invariant every sender, known in listeners {
+      are_listeners(histories[..receiver], sender, known)
+    }
+
+    senders = history.at(history.size() - 1).senders
+    for at, sender in senders {
+      invariant every other, known in listeners {
+        (every listener in known { listener <= receiver })
+          and (every earlier in 0..receiver {
+            known.has(earlier)
+              or heard(histories, earlier, histories[earlier].size() - 1, other) == 0
+          })
+          and (known.has(receiver) or not senders[..at].has(other))
+      }
+
+      listeners[sender].push(receiver)
+    }
   }
 
   listeners
@@ -248,6 +264,18 @@ fn Survey.settle(self, limit: [Size], suspects: [Size]) -> Trace? {
 // The place among the sender's listeners of the next one that has a message which it hasn't sent.
 // If none has, this is their number.
 fn Survey.next_orphan(self, line: [Size], sender: Size, first: Size) -> Size {
+  require sender < line.size, line.size == @histories.size
+
+  claim every at, listener in @listeners[sender] {
+    if first <= at <= result {
+      (at == result)
+        == (heard(@histories, listener, line[listener], sender)
+          > sent(@histories, sender, line[sender], listener))
+    }
+  }
+
+  claim min(first, @listeners[sender].size) <= result
+
   listeners = @listeners[sender]
   counts = @histories[sender].at(line[sender]).sent.value
   for at in first..listeners.size {

@@ -38,34 +38,118 @@ pub fn Survey.outlook(self, worker: Size) -> Outlook? {
   everyone: List<Size> = List.filled_by(line.size, id => id)
   var earliest = try @catch_up(List.filled(line.size, 0), everyone)
   if everyone.any(id => earliest[id] >= @histories[id].saves.size) { return none }
+  proof has_fallbacks(@histories, line, earliest, line.size)
   var fallbacks = List.filled(line.size, Size(0))
   for position in 1..line[worker] + 1 {
+    invariant is_earliest_with(@histories, worker, position - 1, earliest)
+    invariant fallbacks.size == line.size and every crashed in 0..line.size {
+      every fallback: Line {
+        if is_fallback(@histories, line, crashed, fallback) {
+          fallbacks[crashed] == min(fallback[worker], position - 1)
+        }
+      }
+    }
+
     earliest[worker] = max(earliest[worker], position)
     earliest = try @catch_up(earliest, [worker])
+    prove is_earliest_with(@histories, worker, position, earliest)
+    proof earliest_line_decides(@histories, line, worker, position, earliest)
     for crashed, history in @histories {
       if earliest[crashed] < history.saves.size { fallbacks[crashed] = position }
     }
   }
 
+  spec outlook = Outlook { line, dependencies, fallbacks }
+  prove every all: List<Line> {
+    if are_fallbacks(@histories, line, line.size, all) {
+      any plan: Plan {
+        is_plan(@histories, plan) and is_outlook(plan, worker, outlook)
+      }
+    }
+  } by {
+    spec plan = Plan { line, dependencies, fallbacks: all }
+    prove is_plan(@histories, plan) and is_outlook(plan, worker, outlook)
+  }
+
   Outlook { line, dependencies, fallbacks }
+}
+
+// Of the compatible lines that have the worker at this position or later, this is the earliest.
+spec fn is_earliest_with(histories: [History], worker: Size, position: Int, line: [Size]) -> Bool {
+  is_compatible(histories, line)
+    and worker < line.size
+    and line[worker] >= position
+    and every other: Line {
+      if is_compatible(histories, other) and other[worker] >= position { is_no_later(line, other) }
+    }
+}
+
+// The receiver has no message that its sender hasn't sent.
+spec fn has_no_orphans_at(histories: [History], line: [Size], receiver: Int) -> Bool {
+  0 <= receiver < line.size and every sender in 0..line.size {
+    heard(histories, receiver, line[receiver], sender)
+      <= sent(histories, sender, line[sender], receiver)
+  }
+}
+
+// Every compatible line that's no earlier than the start is no earlier than this one either.
+spec fn is_required(histories: [History], start: [Size], line: [Size]) -> Bool {
+  is_line(histories, line) and is_no_later(start, line) and every other: Line {
+    if is_compatible(histories, other) and is_no_later(start, other) { is_no_later(line, other) }
+  }
 }
 
 // Moves senders forward until they've sent all that has been received. Only the suspects may have
 // received more than that, and a worker that moves becomes a suspect itself.
 fn Survey.catch_up(self, start: [Size], suspects: [Size]) -> Line? {
+  proved require is_line(@histories, start)
+  proved require every receiver in 0..start.size {
+    suspects.has(receiver) or has_no_orphans_at(@histories, start, receiver)
+  }
+
+  claim if result is some(line) {
+    is_compatible(@histories, line) and is_required(@histories, start, line)
+  }
+
+  claim if result is none {
+    every line: Line {
+      not (is_compatible(@histories, line) and is_no_later(start, line))
+    }
+  }
+
   var line = copy start, queue = copy suspects
   var next: Size = 0
   while next < queue.size {
+    invariant is_required(@histories, start, line)
+    invariant every worker in 0..line.size {
+      queue[next..].has(worker) or has_no_orphans_at(@histories, line, worker)
+    }
+
     receiver = queue[next]
-    then = @histories[receiver].at(line[receiver])
-    for sender in then.senders {
+    position = line[receiver]
+    then = @histories[receiver].at(position)
+    next += 1
+    for at, sender in then.senders {
+      invariant is_required(@histories, start, line)
+        and position <= line[receiver]
+        and next <= queue.size
+      invariant every worker in 0..line.size {
+        queue[next..].has(worker)
+          or worker == receiver and line[receiver] == position
+          or has_no_orphans_at(@histories, line, worker)
+      }
+
+      invariant every done in then.senders[..at] {
+        done < line.size
+          and heard(@histories, receiver, position, done)
+            <= sent(@histories, done, line[done], receiver)
+      }
+
       number = then.inboxes[sender].highest
       if number <= @histories[sender].at(line[sender]).sent[receiver] { continue }
       line[sender] = try @histories[sender].first_with_sent(receiver, number)
       queue.push(sender)
     }
-
-    next += 1
   }
 
   line

@@ -66,7 +66,7 @@ pub fn Team.recover(edit self, has_crashed: [Bool], round: Round) -> Line {
   }
 
   paused = List.filled_by(@workers.size, id => pause(@workers[id], has_crashed[id]))
-  survey = Survey.new(paused.map(each => each.history()))
+  survey = Survey.new(List.filled_by(paused.size, id => paused[id].history()))
   plan = survey.plan() else panic("the saves that are kept always include a compatible set")
   spec histories = survey.histories
   prove are_histories(@workers, has_crashed, histories)

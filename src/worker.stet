@@ -311,8 +311,14 @@ pub fn Worker.keep_only(edit self, positions: [Size], first_spare: Size) -> List
   older = @saves.first_items(first_spare)
   var kept = List<Save>(), discarded = List<Text>()
   for position, save in older {
+    invariant identical(kept, saves_at(@saves[..position], positions, first_spare))
+    invariant discarded == names_not_at(@saves[..position], positions, first_spare)
+    invariant if discarded.is_empty() { identical(kept, @saves[..position]) }
+
     if positions.has(position) { kept.push(save) } else { discarded.push(save.name) }
   }
+
+  proof spares_stay(@saves, positions, first_spare)
 
   // When another worker prunes, all the saves are spare, and however many there are, none is read.
   if not discarded.is_empty() {
@@ -353,6 +359,20 @@ pub spec fn names_not_at(saves: [Save], positions: [Size], first_spare: Int) -> 
   }
 }
 
+proof fn spares_stay(saves: [Save], positions: [Size], first_spare: Size) {
+  spec older = saves.first_items(first_spare)
+
+  decreases saves.size
+
+  claim identical(
+    saves_at(saves, positions, first_spare),
+    saves_at(older, positions, first_spare) + saves[older.size..],
+  )
+  claim names_not_at(saves, positions, first_spare) == names_not_at(older, positions, first_spare)
+
+  if saves.size > first_spare { spares_stay(saves[..saves.size - 1], positions, first_spare) }
+}
+
 // Learns everyone's incarnation after a recovery, and what each has received.
 // Returns the messages to send again. If nobody has rolled back, those in flight are still good.
 pub fn Worker.resume(
@@ -371,7 +391,15 @@ pub fn Worker.resume(
   if @known_incarnations == incarnations { return [] }
   @known_incarnations = incarnations
   var resent = List<Message>()
-  for to in @present.receivers { resent.append(@in_flight(to, inboxes[to][@id])) }
+  for at, to in @present.receivers {
+    invariant every message: Message {
+      resent.has(message)
+        == (@is_in_flight(inboxes, message) and @present.receivers[..at].has(message.to))
+    }
+
+    resent.append(@in_flight(to, inboxes[to][@id]))
+  }
+
   resent
 }
 

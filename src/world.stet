@@ -80,6 +80,7 @@ spec fn is_on_plan(pauses: Pauses, count: Int, round: Round, id: Size, after: Wo
 }
 
 spec fn is_ordered(pauses: Pauses, count: Int, round: Round, id: Int, order: Order) -> Bool {
+  opaque
   any histories: List<History> {
     any plan: Plan {
       are_real(pauses, count, round, histories)
