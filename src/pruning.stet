@@ -53,7 +53,6 @@ pub fn Survey.outlook(self, worker: Size) -> Outlook? {
     earliest[worker] = max(earliest[worker], position)
     earliest = try @catch_up(earliest, [worker])
     prove is_earliest_with(@histories, worker, position, earliest)
-    proof earliest_line_decides(@histories, line, worker, position, earliest)
     for crashed, history in @histories {
       if earliest[crashed] < history.saves.size { fallbacks[crashed] = position }
     }

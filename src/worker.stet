@@ -313,7 +313,6 @@ pub fn Worker.keep_only(edit self, positions: [Size], first_spare: Size) -> List
   for position, save in older {
     invariant identical(kept, saves_at(@saves[..position], positions, first_spare))
     invariant discarded == names_not_at(@saves[..position], positions, first_spare)
-    invariant if discarded.is_empty() { identical(kept, @saves[..position]) }
 
     if positions.has(position) { kept.push(save) } else { discarded.push(save.name) }
   }

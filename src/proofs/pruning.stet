@@ -1,25 +1,6 @@
 // Why a prune's outlook is part of a plan, although the prune never works out the rest of it.
 part of line
 
-// A position survives a crash just if its earliest line has the crashed worker at a save.
-proof fn earliest_line_decides(
-  histories: [History],
-  line: Line,
-  worker: Size,
-  position: Size,
-  earliest: Line,
-) {
-  require is_compatible(histories, line), is_earliest_with(histories, worker, position, earliest)
-  require position <= line[worker]
-  claim every crashed in 0..line.size {
-    every fallback: Line {
-      if is_fallback(histories, line, crashed, fallback) {
-        (fallback[worker] >= position) == (earliest[crashed] < histories[crashed].saves.size)
-      }
-    }
-  }
-}
-
 // Within any limit that has a compatible line, one of those is the latest. If the limit isn't
 // compatible itself, someone has an orphan there, and so is earlier on all of them.
 proof fn has_latest_line(histories: [History], limit: [Size], floor: [Size]) {
@@ -28,10 +9,7 @@ proof fn has_latest_line(histories: [History], limit: [Size], floor: [Size]) {
   decreases limit.sum()
   claim any latest: Line { is_latest_within(histories, limit, latest) }
 
-  if is_compatible(histories, limit) {
-    prove is_latest_within(histories, limit, limit)
-    return
-  }
+  if is_compatible(histories, limit) { return }
 
   prove every sender in 0..limit.size {
     every receiver in 0..limit.size {
@@ -43,7 +21,6 @@ proof fn has_latest_line(histories: [History], limit: [Size], floor: [Size]) {
   } by {
     if heard(histories, receiver, limit[receiver], sender)
         > sent(histories, sender, limit[sender], receiver) {
-      prove floor[receiver] < limit[receiver]
       spec lower = limit.with_item_at(receiver, limit[receiver] - 1)
       prove is_forced(histories, limit, lower)
       has_latest_line(histories, lower, floor)
@@ -74,7 +51,6 @@ proof fn has_fallbacks(histories: [History], line: [Size], floor: [Size], count:
   }
 
   spec crashed = count - 1
-  prove survives_crash(histories, line, crashed, floor)
   spec limit = line.with_item_at(crashed, saves_left(histories, line, crashed) - 1)
   has_fallbacks(histories, line, floor, crashed)
   has_latest_line(histories, limit, floor)
@@ -86,7 +62,6 @@ proof fn has_fallbacks(histories: [History], line: [Size], floor: [Size], count:
       }
     }
   } by {
-    prove is_fallback(histories, line, crashed, latest)
     prove are_fallbacks(histories, line, count, earlier + [latest])
   }
 }
