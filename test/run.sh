@@ -94,3 +94,38 @@ awk 'BEGIN {
 }' | "$PROGRAM" > out
 expect_lines 5000 'ignores lost.*abandoned'
 expect_lines 5000 'accepts kept'
+
+# The rest take a few seconds at most. The time limit leaves room for a slow machine.
+run_crowd() {
+  awk -v n="$1" 'function ring(lap) {
+      for (i = 0; i < n; i++) {
+        print "w" i " sends m" lap "." i " to w" (i + 1) % n
+        print "w" (i + 1) % n " receives m" lap "." i
+      }
+    }
+    function all(deed) { for (i = 0; i < n; i++) print "w" i " " deed }
+    BEGIN { printf "workers"; for (i = 0; i < n; i++) printf " w" i; print ""; '"$2"' }' > crowd
+  timeout 60 "$PROGRAM" crowd > out
+}
+
+# Each script runs without messages, and then with a ring of them.
+for talk in '' 'ring(lap);'; do
+  # A power cut.
+  run_crowd 1000 "$talk"' all("saves s")
+    for (i = 0; i < n; i++) printf "%sw%d crashes", (i ? ", " : ""), i'
+  expect_lines 1000 ' goes back to s, and loses nothing'
+
+  # One worker prunes regularly, while the others' saves pile up.
+  run_crowd 100 'for (lap = 0; lap < 1000; lap++) {
+    '"$talk"' all("saves s" lap); print "w0 prunes to 2"
+  }'
+  expect_lines 999 '^    w0 prunes [a-z0-9]*\.$'
+
+  # A rolling restart.
+  run_crowd 1000 "$talk"' all("crashes")'
+  expect_lines 1000 ' restarts on another machine, from start'
+
+  # Each worker prunes in turn.
+  run_crowd 1000 "$talk"' all("saves s"); all("prunes to 1")'
+  expect_lines 1000 ' prunes start\.'
+done
