@@ -31,9 +31,6 @@ default), and `--seed` picks which. With no file, the script is read from standa
 code is 1 for a mistake in the script, 2 for a bad option or file, and 3 if output was lost. A
 closed pipe ends it quietly, with 141.
 
-Each save has a count for every worker, so a cluster's memory grows with the square of its size. A
-thousand workers need about 400 MB, and some 150 KB more for each save that they hold, forced or not.
-
 ## Stopping the domino effect
 
 `--policy` says when the workers save:
@@ -95,18 +92,53 @@ be left with more than it asked for. Here ann has received a message that bob ha
 
 Once bob saves, another prune takes `start`. If none goes, it prints `ann has nothing to prune.`
 
-To learn which saves are needed, ann leads a round, which `--packets` shows. Like a tidy, that takes
-time for each save that any worker holds. So frequent prunes slow down if another worker's saves are
-left to pile up: 5,000 prunes beside 5,000 saves take about 3 seconds, and twice as many of each take
-four times as long.
+To learn which saves are needed, ann leads a round, which `--packets` shows. It only looks for ann's
+needed saves, so it's seldom slowed by other workers' saves that pile up.
+
+## Time and memory
+
+Each worker has a count for every other, so memory grows with the square of the cluster's size. A
+thousand workers need 90 MB at first. Each save that they hold, forced or not, adds up to 56 KB, and so
+does each worker's unsaved work. A save adds next to nothing if its worker has sent and received
+nothing since the one before. If they all crash on one line, in any order, that adds up to 170 MB.
+
+These were measured on one core, with the default options. In a ring, each worker also passes one
+message to the next: a thousand times over in the second script, and once in the others. The range
+covers different orders of sends and saves.
+
+| Script | With no messages | In a ring |
+|-|-|-|
+| 1,000 workers save, and then all crash on one line | 0.3 s, 250 MB | 0.4 s, 300 MB |
+| 100 workers save 1,000 times, and one prunes each time | 0.3 s, 35 MB | 1 to 3 s, 570 MB |
+| 1,000 workers crash, each on its own line | 3 s, 110 MB | 3 to 7 s, 140 to 190 MB |
+| 1,000 workers each save and prune once | 2 s, 90 MB | 2 to 4 s, 145 MB |
+
+These costs remain:
+- **Every round involves every worker.** That takes 2 or 3 ms for a thousand, and grows faster than
+  their number, so a rolling restart of 2,000 takes 20 to 30 s. Each crash or tidy on a line also sends
+  a packet to everyone, which is about 170 KB for a thousand workers until those arrive.
+- **`--loss 99` in a large cluster** needs millions of packets. With 1,000 workers, one crash and the
+  final tidy take 15 s, against 0.6 s at `--loss 95`. Without `--packets` that needs no more memory.
+- **Many crashes while many messages are in flight.** Each crash resends and lists them all, and the
+  copies wait in the network. 4,000 crashes, each with one more message in flight, take 2 s and 930 MB,
+  and print 100 MB. Twice as many take four times as much.
+- **Long chains of dependencies.** A recovery or a tidy follows each worker's possible crash as far
+  back as it would go. If any crash would topple a whole ring of 1,000, each such round takes 80 ms.
+  If all 1,000 have unsaved messages from all the others, it takes 20 s.
+- **A prune takes time for each of its own worker's saves.** 10,000 saves, each followed by
+  `prunes to 5000`, take about a second. It skips over the others' saves, unless its worker depends on
+  the start of a domino effect among them. Then the second script above can take 15 s.
+- **The output is held in memory** until the script ends. With `--packets`, the rolling restart above
+  prints 420 MB, and needs 500 MB.
 
 ## How it works
 
 The restarted node leads a round in which everyone pauses and reports its saves, then restores, and
 then resumes (src/node.stet, src/leader.stet). It steps workers back until nobody remembers an unsent
 message (src/line.stet). A save is kept only if some single crash would lead back to it, which turns
-out to cover every later set of crashes (src/fallbacks.stet). Each rollback starts a new
-*incarnation* of its worker, and messages from older ones are ignored (src/worker.stet).
+out to cover every later set of crashes (src/fallbacks.stet). A prune finds the same saves for
+just its own worker (src/pruning.stet). Each rollback starts a new *incarnation* of its worker, and
+messages from older ones are ignored (src/worker.stet).
 
 ## What's proved, and what's tested
 
@@ -133,11 +165,12 @@ and however work, crashes and rounds overlap:
 - A tidy or a prune undoes nobody's work, if it begins with everyone at work, and nobody crashes or
   does more work before it pauses.
 
-**Proved of a plan** (src/line.stet, src/fallbacks.stet, src/discards.stet):
+**Proved of a plan** (src/line.stet, src/fallbacks.stet, src/pruning.stet, src/discards.stet):
 - One is found whenever the saves include a compatible set.
 - Each step back has a true reason, and the reasons never go in a circle.
 - It keeps just the saves that some single crash would lead back to. The next recovery needs none of
   the others, whatever the workers do and whichever of them crash.
+- A prune works out only part of a plan, and that part is just what the whole plan would say.
 - Discarding changes no later plan either, through any number of recoveries. This supposes that each
   recovery finds a plan and carries it out in full, and that the workers then only do more work or lose
   unsaved work. That real runs fit this is only tested.
@@ -160,9 +193,9 @@ rollback.
   that save's level and cancels a skip, and a copy that it ignores changes nothing.
 - It reports its real saves and messages. It answers each request of its round that it hasn't gone
   past, and a packet from an earlier round changes nothing.
-- As leader, it gives each worker its part of the plan, and gives all the plan's reasons. Each names
-  the save or unsaved work that's ruled out, a message that this remembers, and a save from before the
-  sender sent it.
+- As leader, it tells each worker where the plan has it go, and which saves it keeps unless the round
+  is another's prune. It gives all the plan's reasons. Each names the save or unsaved work that's ruled
+  out, a message that this remembers, and a save from before the sender sent it.
 
 **Only tested:**
 - Recovery finishes, and every message that wasn't abandoned can arrive in the end.
@@ -170,14 +203,17 @@ rollback.
   newest save.
 - A prune resends nothing, and changes no level or skip.
 - The network never changes the totals, or which saves are forced or skipped.
-- The command reads its options and script correctly, and passes packets and messages on unchanged.
+- The command reads its options and script correctly, including comments and each kind of space, and
+  passes packets and messages on unchanged.
 - What it prints is right, including the totals, and what it says was forced, skipped, undone, resent,
   kept, discarded or pruned.
 
 Under each policy, clusters of one to five nodes are compared with a model that never discards a save
 and tries every combination, under lost, repeated and late packets and overlapping crashes. That
 comparison also checks each reason's message and saves (src/model.tests). Memory is tested on long
-scripts with many overdue messages, and time on clusters of 400 workers (src/cost.tests).
+scripts with many overdue messages, and on lines of up to 200 crashes. Time is tested on clusters of up
+to 1,000 workers, and on prunes beside thousands of saves (src/cost.tests). test/run.sh runs the scripts
+of the table above, but their figures were measured by hand.
 
-**Checked at run time,** in each round: every reported history has a save and only grows, a plan
-exists, each reason's sender is at a save, and no node is told to resume before it has restored.
+**Checked at run time,** in each round: every worker has a save, a plan exists, each reason's sender is
+at a save, and no node is told to resume before it has restored.
