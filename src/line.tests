@@ -172,3 +172,8 @@ test "real workers' recoveries are what the proof about discarding supposes" {
 
   expect discarded >= 20
 }
+
+// In the loop above, Stet may leave `random_run`'s claim unchecked for the last few seeds.
+test "and so is each of those runs by itself" {
+  expect random_run(each(Policy.all), each(1..=4), each(0..20)).size >= 5
+}
