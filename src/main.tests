@@ -39,8 +39,11 @@ test "each kind of failure has its message and exit code" with scenarios {
   with_tool(() => {
     expect run_command("", input: "workers a\na saves s\nb crashes\n")
       == CommandResult { exit_code: 1, stderr: "rollback: line 3: there's no worker called b\n" }
-    expect run_command("x")
-      == CommandResult { exit_code: 2, stderr: "rollback: \"x\": no such file or folder\n" }
+    for name in ["x", "missing.txt"] {
+      expect run_command(name)
+        == CommandResult { exit_code: 2, stderr: "rollback: \"{name}\": no such file or folder\n" }
+    }
+
     expect run_command("domino --loss 100") == CommandResult {
       exit_code: 2,
       stderr: "rollback: --loss: must be from 0 to 99 (see --help)\n",
@@ -662,5 +665,206 @@ test "a no-break space after a name doesn't make it a new one" with scenarios {
         exit_code: 1,
         stderr: "rollback: line 3: ann already has a save called a1\n",
       }
+  })
+}
+
+test "receiving a message again says why no copy is left" with scenarios {
+  lines = """
+    workers ann bob
+    ann sends m1 to bob
+    bob crashes
+    bob receives m1
+    bob receives m1
+    ann crashes
+    bob receives m1
+    """
+
+  expect_output("", lines, """
+    2: ann sends m1 to bob
+    3: bob crashes
+        bob restarts on another machine, from start.
+        ann keeps all its work.
+        bob goes back to start, and loses nothing.
+        ann resends m1 to bob.
+    4: bob receives m1
+        bob accepts m1.
+        bob ignores another copy of m1.
+    5: bob receives m1
+        No copy of m1 is on its way: bob has it already.
+    6: ann crashes
+        ann restarts on another machine, from start.
+        ann traces the dependencies:
+          bob can't keep its unsaved work: it remembers m1, which ann sent after start.
+        ann goes back to start, and undoes: sent m1.
+        bob goes back to start, and undoes: received m1.
+    7: bob receives m1
+        No copy of m1 is on its way: its sender abandoned it.
+    At the end, ann tidies
+        ann keeps start, in case ann crashes.
+        bob keeps start, in case bob crashes.
+    """)
+}
+
+test "a tidy may discard a worker's newest save, and a crash then restarts it from an older one"
+    with scenarios {
+  lines = """
+    workers ann bob
+    bob sends m1 to ann
+    ann receives m1
+    ann saves a1
+    ann sends m2 to bob
+    bob receives m2
+    bob tidies
+    ann crashes
+    """
+
+  expect_output("", lines, """
+    2: bob sends m1 to ann
+    3: ann receives m1
+    4: ann saves a1
+    5: ann sends m2 to bob
+    6: bob receives m2
+    7: bob tidies
+        ann discards a1, which no recovery can need.
+        ann keeps start, in case ann or bob crashes.
+        bob keeps start, in case ann or bob crashes.
+    8: ann crashes
+        ann restarts on another machine, from start.
+        ann traces the dependencies:
+          bob can't keep its unsaved work: it remembers m2, which ann sent after start.
+        ann goes back to start, and undoes: received m1, saved a1, sent m2.
+        bob goes back to start, and undoes: sent m1, received m2.
+    At the end, ann tidies
+        ann keeps start, in case ann crashes.
+        bob keeps start, in case bob crashes.
+    """)
+}
+
+test "a pruned save gets no reason, but is listed as undone if a rollback goes past it"
+    with scenarios {
+  lines = """
+    workers ann bob
+    bob sends m1 to ann
+    ann receives m1
+    ann saves a1
+    ann prunes to 1
+    ann saves a2
+    ann prunes to 1
+    bob crashes
+    """
+
+  expect_output("", lines, """
+    2: bob sends m1 to ann
+    3: ann receives m1
+    4: ann saves a1
+    5: ann prunes to 1
+        ann has nothing to prune.
+        ann keeps start, in case bob crashes.
+    6: ann saves a2
+    7: ann prunes to 1
+        ann prunes a1.
+        ann keeps start, in case bob crashes.
+    8: bob crashes
+        bob restarts on another machine, from start.
+        bob traces the dependencies:
+          ann can't use a2: it remembers m1, which bob sent after start.
+        ann goes back to start, and undoes: received m1, saved a1, saved a2.
+        bob goes back to start, and undoes: sent m1.
+    At the end, ann tidies
+        ann keeps start, in case ann crashes.
+        bob keeps start, in case bob crashes.
+    """)
+}
+
+test "a crash long after a tidy on the same line lists the discards of both once" with scenarios {
+  lines = """
+    workers ann bob
+    ann saves a1
+    bob saves b1
+    ann sends m1 to bob
+    bob tidies, ann crashes after 4294967295
+    """
+
+  expect_output("", lines, """
+    2: ann saves a1
+    3: bob saves b1
+    4: ann sends m1 to bob
+    5: bob tidies, ann crashes after 4294967295
+        ann restarts on another machine, from a1.
+        ann goes back to a1, and undoes: sent m1.
+        bob keeps all its work.
+        ann discards start, which no recovery can need.
+        ann keeps a1, in case ann crashes.
+        bob discards start, which no recovery can need.
+        bob keeps b1, in case bob crashes.
+    At the end, ann tidies
+        ann keeps a1, in case ann crashes.
+        bob keeps b1, in case bob crashes.
+    """)
+}
+
+test "a lone worker loses no packets, and a prune with no older saves sends none" with scenarios {
+  lines = """
+    workers ann
+    ann prunes to 1
+    ann saves a1
+    ann prunes to 1
+    ann crashes
+    """
+
+  expect_output("--packets --loss 99", lines, """
+    2: ann prunes to 1
+        ann has nothing to prune.
+    3: ann saves a1
+    4: ann prunes to 1
+        [tick 0, ann's round 1] ann -> ann: pause
+        [tick 1, ann's round 1] ann -> ann: paused
+        [tick 2, ann's round 1] ann -> ann: restore
+        [tick 3, ann's round 1] ann -> ann: restored
+        [tick 4, ann's round 1] ann -> ann: resume
+        [tick 5, ann's round 1] ann -> ann: resumed
+        ann prunes start.
+    5: ann crashes
+        ann restarts on another machine, from a1.
+        [tick 0, ann's round 2] ann -> ann: pause
+        [tick 1, ann's round 2] ann -> ann: paused
+        [tick 2, ann's round 2] ann -> ann: restore
+        [tick 3, ann's round 2] ann -> ann: restored
+        [tick 4, ann's round 2] ann -> ann: resume
+        [tick 5, ann's round 2] ann -> ann: resumed
+        ann goes back to a1, and loses nothing.
+    At the end, ann tidies
+        [tick 0, ann's round 3] ann -> ann: pause
+        [tick 1, ann's round 3] ann -> ann: paused
+        [tick 2, ann's round 3] ann -> ann: restore
+        [tick 3, ann's round 3] ann -> ann: restored
+        [tick 4, ann's round 3] ann -> ann: resume
+        [tick 5, ann's round 3] ann -> ann: resumed
+        ann keeps a1, in case ann crashes.
+    """)
+}
+
+test "a file may have a byte-order mark, CR LF line ends and lone CRs" with scenarios {
+  with_tool(() => {
+    scenarios.write_file(
+      "job.txt",
+      "\u{feff}# a job\r\nworkers zoë\r\n\r\nzoë\rsaves z1 # why\rzoë crashes\r\n",
+    )
+    output = """
+      4: zoë saves z1
+      At the end, zoë tidies
+          zoë discards start, which no recovery can need.
+          zoë keeps z1, in case zoë crashes.
+      """
+
+    expect run_command("job.txt") == CommandResult { stdout: "{output}\n" }
+  })
+}
+
+test "a control character before a comment is refused, even if Unicode calls it a space"
+    with scenarios {
+  with_tool(() => {
+    expect run_command("", input: "workers ann\nann saves a1\u{85}# why\n")
+      == CommandResult { exit_code: 1, stderr: "rollback: line 2: this has a control character\n" }
   })
 }
