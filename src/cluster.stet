@@ -1,12 +1,12 @@
 // Runs the nodes on the simulated network, and watches what they do. It decides nothing for them.
 import ./network { Network }
 import ./node { Effect, KeptSave, Node }
-import ./protocol { Packet, Reason, Round, SpareCount }
+import ./protocol { Packet, Reason, Round, KeepCount }
 import ./worker { Message, Policy, Receipt }
 
 // Something that starts a round, at a number of ticks into an incident.
 pub data Trigger { worker: Size, cause: Cause, tick: u32 }
-pub type Cause = crash | tidy | prune(SpareCount)
+pub type Cause = crash | tidy | prune(KeepCount)
 
 pub type Step = sent(Text) | received(Text) | saved(Text)
 
@@ -93,7 +93,7 @@ pub fn Cluster.is_abandoned(self, name: Str) -> Bool { @abandoned.has(name) }
 
 // The network's luck is put back afterward, so that with the same seed, later recoveries go just as
 // they would have without this prune. It holds no packets before an incident or after one.
-pub fn Cluster.prune(edit self, owner: Size, count: SpareCount) -> Incident {
+pub fn Cluster.prune(edit self, owner: Size, count: KeepCount) -> Incident {
   undisturbed = @network
   incident = @run_incident([Trigger { worker: owner, cause: :prune(count), tick: 0 }])
   @network = undisturbed

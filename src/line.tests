@@ -108,7 +108,7 @@ fn recover_both(edit kept: List<Worker>, edit all: List<Worker>, round: Round) -
     kept[id].go_to(recovery.real.line[id])
     _ = kept[id].keep_only(
       recovery.real.fallbacks.map(fallback => fallback[id]),
-      round.first_spare(id, kept[id].saves.size),
+      round.first_protected(id, kept[id].saves.size),
     )
     expect kept[id].present == all[id].present
   }

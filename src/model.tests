@@ -10,12 +10,12 @@ import ./worker { Message, Policy }
 type WorkerCount = Int where 1 <= it <= 5
 type Id = Int where 0 <= it <= 4  // In a smaller cluster, this wraps around.
 type Loss = Int where 0 <= it <= 60
-type Spares = u32 where 1 <= it <= 3
+type FewSaves = u32 where 1 <= it <= 3
 
 type Action =
   | send(from: Id, to: Id)
   | save(Id)
-  | prune(Id, Spares)
+  | prune(Id, FewSaves)
   | deliver(which: u8)
   | incident(Upset, List<Upset>)
 
@@ -246,12 +246,12 @@ fn check_incident(edit real: Cluster, edit model: Model, upsets: [Upset], sent: 
 }
 
 // Just the older saves that no set of crashes needs go, and nothing else about any worker changes.
-fn check_prune(edit real: Cluster, model: Model, owner: Size, spares: Spares) {
+fn check_prune(edit real: Cluster, model: Model, owner: Size, keep_count: FewSaves) {
   before = real.nodes.map(each => each.worker)
   held = before[owner].saves.map(save => save.name)
-  older = held[..max(held.size - spares, 0)]
+  older = held[..max(held.size - keep_count, 0)]
   (needed, culprits) = (model.needed_saves()[owner], model.culprits()[owner])
-  fates = real.prune(owner, spares).fates
+  fates = real.prune(owner, keep_count).fates
   var expected = List.filled(before.size, Fate {})
   for name in older {
     if needed.has(name) {
@@ -309,7 +309,7 @@ fn check_against_model(
         id = owner % count
         expect real.save(id, "s{at}") == model.save(id, "s{at}")
       }
-      :prune(owner, spares) => check_prune(edit real, model, owner % count, spares)
+      :prune(owner, keep_count) => check_prune(edit real, model, owner % count, keep_count)
       :deliver(which) => {
         if sent.is_empty() { continue }
         Sent { name, from, to } = sent[sent.size - 1 - Int(which) % sent.size]
@@ -357,7 +357,7 @@ fn check_long_script(policy: Policy, count: WorkerCount, seed: Int) {
     })
 
     if rng.chance(0.04) {
-      actions.push(:prune(rng.below(count), Spares(1 + rng.below(3))))
+      actions.push(:prune(rng.below(count), FewSaves(1 + rng.below(3))))
     }
   }
 
@@ -443,7 +443,7 @@ fn Scramble.take_turn(edit self, edit rng: random.Rng, name: Str) {
     19..=26 if is_working => { expect @nodes[id].save(name) == @model.save(id, name) }
     27..=59 if @messages.size > 0 => @deliver_message(@recent(edit rng, @messages.size))
     60..=79 => for _ in 0..6 { @act(id, false, (edit each) => each.tick()) }
-    80 => @act(id, false, (edit each) => each.prune(Spares(1 + rng.below(2))))
+    80 => @act(id, false, (edit each) => each.prune(FewSaves(1 + rng.below(2))))
     else => if @packets.size > 0 { @deliver_packet(@recent(edit rng, @packets.size)) }
   }
 }

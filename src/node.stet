@@ -1,7 +1,7 @@
 // The rules that each node follows. A node knows only its own worker and the packets that reach it,
 // and it acts by returning effects for its surroundings to carry out.
 import ./leader { Leader }
-import ./protocol { Briefing, Order, Packet, Reason, Reply, Request, Round, SpareCount, Standing }
+import ./protocol { Briefing, Order, Packet, Reason, Reply, Request, Round, KeepCount, Standing }
 import ./worker { Message, Policy, Receipt, Worker, names_not_at, saves_at }
 
 // How long a leader waits for a reply before it asks again.
@@ -15,7 +15,7 @@ pub type Effect =
   // The rest only say what happened.
   | restarted(save: Text)
   | traced(List<Reason>)
-  | sorted_saves(kept: List<KeptSave>, discarded: List<Text>)  // Spares are in neither list.
+  | sorted_saves(kept: List<KeptSave>, discarded: List<Text>)  // Neither has protected saves.
 
 // A save, and the workers whose crash would bring its owner back to it.
 pub data KeptSave { name: Text, needed_for: List<Size> }
@@ -77,19 +77,19 @@ spec fn is_past(request: Request, phase: Phase) -> Bool {
 }
 
 // The worker is in the state that the order chose, and has just the saves on its fallbacks and any
-// that the round spares.
+// that the round protects.
 pub spec fn has_carried_out(before: Worker, round: Round, order: Order, after: Worker) -> Bool {
   left = before.saves.first_items(order.position + 1)
   identical(after.present, before.state_at(order.position))
     and identical(
       after.saves,
-      saves_at(left, order.needed_saves(), round.first_spare(before.id, left.size)),
+      saves_at(left, order.needed_saves(), round.first_protected(before.id, left.size)),
     )
 }
 
 // A pruning round takes none of its leader's newest saves, and no save of any other worker. Any
-// other round spares nothing. `left` is all the worker's saves, unless a crash has undone some.
-pub proof fn pruning_spares_the_rest(before: Worker, round: Round, order: Order, after: Worker) {
+// other round protects none. `left` is all the worker's saves, unless a crash has undone some.
+pub proof fn pruning_keeps_the_rest(before: Worker, round: Round, order: Order, after: Worker) {
   require has_carried_out(before, round, order, after)
 
   spec left = before.saves.first_items(order.position + 1)
@@ -191,7 +191,7 @@ pub fn Node.start_round(edit self, prunes_to: u32 = 0) -> List<Effect> {
 }
 
 // A node can't tell by itself which of its older saves a recovery could need, so it leads a round.
-pub fn Node.prune(edit self, count: SpareCount) -> List<Effect> {
+pub fn Node.prune(edit self, count: KeepCount) -> List<Effect> {
   claim identical(@worker, old @worker) and @vouches_for_all(result)
   claim if @worker.saves.size <= count {
     identical(self, old self) and result.is_empty()
@@ -317,13 +317,13 @@ fn Node.restore(edit self, order: Order) -> Effect {
   claim has_carried_out(old @worker, @round, order, @worker)
   claim result is :sorted_saves(_, discarded)
     and discarded
-      == names_not_at(left, order.needed_saves(), @round.first_spare(@worker.id, left.size))
+      == names_not_at(left, order.needed_saves(), @round.first_protected(@worker.id, left.size))
 
   @phase = :restored
   @worker.go_to(order.position)
-  first_spare = @round.first_spare(@worker.id, @worker.saves.size)
+  first_protected = @round.first_protected(@worker.id, @worker.saves.size)
   var kept = List<KeptSave>()
-  for position, save in @worker.saves[..first_spare] {
+  for position, save in @worker.saves[..first_protected] {
     var needed_for = List<Size>()
     for fallback in order.fallbacks {
       if fallback.position == position { needed_for.push(fallback.crashed) }
@@ -332,7 +332,7 @@ fn Node.restore(edit self, order: Order) -> Effect {
     if not needed_for.is_empty() { kept.push(KeptSave { name: save.name, needed_for }) }
   }
 
-  :sorted_saves(kept, @worker.keep_only(order.needed_saves(), first_spare))
+  :sorted_saves(kept, @worker.keep_only(order.needed_saves(), first_protected))
 }
 
 fn Node.hear(edit self, from: Size, take reply: Reply) -> List<Effect> {

@@ -61,7 +61,7 @@ test "a node prunes only its own saves, and keeps the newest and those that a cr
   expect effects.has(:sorted_saves([KeptSave { name: "start", needed_for: [1] }], ["a1", "a2"]))
   expect save_names(nodes) == [["start", "a3", "a4"], ["start", "b1"]]
 
-  // The next round spares nothing.
+  // The next round protects no save.
   _ = finish(edit nodes, nodes[0].start_round())
   expect save_names(nodes) == [["start", "a4"], ["b1"]]
 }

@@ -8,13 +8,13 @@ import ./line { Plan }
 import ./state { Inboxes }
 
 // How many of its newest saves a worker keeps when it prunes.
-pub type SpareCount = u32 where it >= 1
+pub type KeepCount = u32 where it >= 1
 
 // If rounds overlap, every node follows the highest. No two have the same number and leader.
 pub data Round {
   number: Size,
   leader: Size,
-  prunes_to: u32 = 0,  // This is a SpareCount if the leader is pruning, and otherwise 0.
+  prunes_to: u32 = 0,  // This is a KeepCount if the leader is pruning, and otherwise 0.
 }
 
 pub Round is Ordered
@@ -23,8 +23,8 @@ pub fn Round.pruner(self) -> Size? {
   if @prunes_to == 0 { none } else { @leader }
 }
 
-// A worker keeps its saves from this position on, whether or not a recovery could need them.
-pub fn Round.first_spare(self, worker: Size, save_count: Size) -> Size {
+// A worker's saves from this position on are *protected*: they stay even if no recovery needs them.
+pub fn Round.first_protected(self, worker: Size, save_count: Size) -> Size {
   if @prunes_to == 0 { return save_count }
   if worker == @leader and save_count > @prunes_to { save_count - @prunes_to } else { 0 }
 }

@@ -1,13 +1,13 @@
 // Reads a script. Every mistake is found here, before anything runs.
 import ./cluster { Cause, Trigger }
-import ./protocol { SpareCount }
+import ./protocol { KeepCount }
 import ./worker
 
 pub type Action =
   | send(from: Size, message: Text, to: Size)
   | receive(to: Size, message: Text)
   | save(owner: Size, name: Text)
-  | prune(owner: Size, count: SpareCount)
+  | prune(owner: Size, count: KeepCount)
   | incident(List<Trigger>)
 
 pub data Statement { line_number: Int, text: Text, action: Action }
@@ -104,7 +104,7 @@ fn Parser.action(edit self, line: Str) -> Action {
       [from, "sends", message, "to", to] => return @send(@id(from), message, @id(to))
       [to, "receives", message] => return @receive(to, message)
       [owner, "saves", name] => return @save(owner, name)
-      [owner, "prunes", "to", count] => return :prune(@id(owner), @spare_count(count))
+      [owner, "prunes", "to", count] => return :prune(@id(owner), @keep_count(count))
       else => {}
     }
   }
@@ -135,8 +135,8 @@ fn Parser.save(edit self, owner: Str, name: Str) -> Action {
   :save(id, name)
 }
 
-fn Parser.spare_count(self, digits: Str) -> SpareCount {
-  if digits.to_u64() is some(number) and SpareCount.of(number) is some(count) { return count }
+fn Parser.keep_count(self, digits: Str) -> KeepCount {
+  if digits.to_u64() is some(number) and KeepCount.of(number) is some(count) { return count }
   fail @mistake("'prunes to' takes a number of saves from 1 to {u32.max_value()}")
 }
 

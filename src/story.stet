@@ -2,7 +2,7 @@
 import ./cluster { Cluster, Delivery, Event, Fate, Incident, Step, Trigger }
 import ./network { Network }
 import ./node { KeptSave }
-import ./protocol { Reason, SpareCount }
+import ./protocol { Reason, KeepCount }
 import ./script { Action, Script }
 import ./worker { Policy }
 
@@ -59,7 +59,7 @@ fn Story.save(edit self, edit nodes: Cluster, owner: Size, name: Str) {
   }
 }
 
-fn Story.prune(edit self, edit nodes: Cluster, owner: Size, count: SpareCount) {
+fn Story.prune(edit self, edit nodes: Cluster, owner: Size, count: KeepCount) {
   incident = nodes.prune(owner, count)
   for event in incident.events { @explain_event(event) }
   fate = incident.fates[owner]

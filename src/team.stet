@@ -126,7 +126,7 @@ fn discard_and_resume(
   claim every position in kept { has_kept(before, position, result) }
 
   var after = copy before
-  _ = after.keep_only(kept, round.first_spare(after.id, after.saves.size))
+  _ = after.keep_only(kept, round.first_protected(after.id, after.saves.size))
   _ = after.resume(incarnations, inboxes)
   after
 }

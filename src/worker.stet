@@ -294,9 +294,9 @@ fn Worker.restore(edit self, position: Size) {
   @incarnation += 1
 }
 
-// Keeps the saves at these positions, and all those from `first_spare` on. Returns the names of the
-// others, which it discards.
-pub fn Worker.keep_only(edit self, positions: [Size], first_spare: Size) -> List<Text> {
+// Keeps the saves at these positions, and all those from `first_protected` on. Returns the names of
+// the others, which it discards.
+pub fn Worker.keep_only(edit self, positions: [Size], first_protected: Size) -> List<Text> {
   claim every position in positions {
     if position < (old @saves).size {
       any save in @saves { identical(save, (old @saves)[position]) }
@@ -304,22 +304,22 @@ pub fn Worker.keep_only(edit self, positions: [Size], first_spare: Size) -> List
   }
 
   // It keeps no others, names just those, and changes nothing else.
-  claim identical(@saves, saves_at(old @saves, positions, first_spare))
-  claim result == names_not_at(old @saves, positions, first_spare)
+  claim identical(@saves, saves_at(old @saves, positions, first_protected))
+  claim result == names_not_at(old @saves, positions, first_protected)
   claim identical(self, Worker { ..old self, saves: @saves })
 
-  older = @saves.first_items(first_spare)
+  older = @saves.first_items(first_protected)
   var kept = List<Save>(), discarded = List<Text>()
   for position, save in older {
-    invariant identical(kept, saves_at(@saves[..position], positions, first_spare))
-    invariant discarded == names_not_at(@saves[..position], positions, first_spare)
+    invariant identical(kept, saves_at(@saves[..position], positions, first_protected))
+    invariant discarded == names_not_at(@saves[..position], positions, first_protected)
 
     if positions.has(position) { kept.push(save) } else { discarded.push(save.name) }
   }
 
-  proof spares_stay(@saves, positions, first_spare)
+  proof protected_saves_stay(@saves, positions, first_protected)
 
-  // When another worker prunes, all the saves are spare, and however many there are, none is read.
+  // When another worker prunes, all the saves are protected, and none of them is read.
   if not discarded.is_empty() {
     kept.extend(@saves[older.size..])
     @saves = Frozen.of(kept)
@@ -328,7 +328,7 @@ pub fn Worker.keep_only(edit self, positions: [Size], first_spare: Size) -> List
   discarded
 }
 
-pub spec fn saves_at(saves: [Save], positions: [Size], first_spare: Int) -> [Save] {
+pub spec fn saves_at(saves: [Save], positions: [Size], first_protected: Int) -> [Save] {
   claim every kept in result {
     any save in saves { identical(save, kept) }
   }
@@ -337,39 +337,46 @@ pub spec fn saves_at(saves: [Save], positions: [Size], first_spare: Int) -> [Sav
     identical(result.last(), saves.last())
   }
 
-  claim if 0 <= first_spare <= saves.size {
-    identical(result.last_items(saves.size - first_spare), saves[first_spare..])
+  claim if 0 <= first_protected <= saves.size {
+    identical(result.last_items(saves.size - first_protected), saves[first_protected..])
   }
 
-  claim if first_spare <= 0 { identical(result, saves) }
+  claim if first_protected <= 0 { identical(result, saves) }
 
   last = saves.last() else return []
-  earlier = saves_at(saves[..saves.size - 1], positions, first_spare)
-  if positions.has(saves.size - 1) or saves.size > first_spare { earlier + [last] } else { earlier }
+  earlier = saves_at(saves[..saves.size - 1], positions, first_protected)
+  if positions.has(saves.size - 1) or saves.size > first_protected {
+    earlier + [last]
+  } else {
+    earlier
+  }
 }
 
-pub spec fn names_not_at(saves: [Save], positions: [Size], first_spare: Int) -> [Text] {
+pub spec fn names_not_at(saves: [Save], positions: [Size], first_protected: Int) -> [Text] {
   last = saves.last() else return []
-  earlier = names_not_at(saves[..saves.size - 1], positions, first_spare)
-  if positions.has(saves.size - 1) or saves.size > first_spare {
+  earlier = names_not_at(saves[..saves.size - 1], positions, first_protected)
+  if positions.has(saves.size - 1) or saves.size > first_protected {
     earlier
   } else {
     earlier + [last.name]
   }
 }
 
-proof fn spares_stay(saves: [Save], positions: [Size], first_spare: Size) {
-  spec older = saves.first_items(first_spare)
+proof fn protected_saves_stay(saves: [Save], positions: [Size], first_protected: Size) {
+  spec older = saves.first_items(first_protected)
 
   decreases saves.size
 
   claim identical(
-    saves_at(saves, positions, first_spare),
-    saves_at(older, positions, first_spare) + saves[older.size..],
+    saves_at(saves, positions, first_protected),
+    saves_at(older, positions, first_protected) + saves[older.size..],
   )
-  claim names_not_at(saves, positions, first_spare) == names_not_at(older, positions, first_spare)
+  claim names_not_at(saves, positions, first_protected)
+    == names_not_at(older, positions, first_protected)
 
-  if saves.size > first_spare { spares_stay(saves[..saves.size - 1], positions, first_spare) }
+  if saves.size > first_protected {
+    protected_saves_stay(saves[..saves.size - 1], positions, first_protected)
+  }
 }
 
 // Learns everyone's incarnation after a recovery, and what each has received.

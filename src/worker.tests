@@ -50,7 +50,7 @@ test "going back drops the later saves, and discarding keeps those that are name
 
   ann.go_to(2)
   expect ann.present.sent.value == [0, 2]
-  expect ann.keep_only([2, 0, 2], first_spare: 3) == ["a1"]
+  expect ann.keep_only([2, 0, 2], first_protected: 3) == ["a1"]
   expect ann.saves.map(save => save.name) == ["start", "a2"]
 }
 

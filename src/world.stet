@@ -7,7 +7,7 @@ import ./history { History }
 import ./leader { Leader }
 import ./line { Plan, is_compatible, is_no_later, is_plan, latest_line }
 import ./node { Effect, Node, has_carried_out }
-import ./protocol { Order, Packet, Reply, Request, Round, SpareCount, is_part_of }
+import ./protocol { Order, Packet, Reply, Request, Round, KeepCount, is_part_of }
 import ./worker { Message, Policy, Receipt, Worker }
 
 part proofs/world, proofs/orders
@@ -37,7 +37,7 @@ pub type World {
   }
 
   // A node that has restored has carried out its part of the plan for everyone's real histories.
-  // So it's on the recovery line, and has just the saves that are on a fallback or are spared.
+  // So it's on the recovery line, and has just the saves that are on a fallback or are protected.
   claim every id, each in @nodes {
     if each.phase is :restored {
       is_on_plan(@pauses, @nodes.size, each.round, id, each.worker)
@@ -179,7 +179,7 @@ pub fn World.tidy(edit self, id: Size) {
   @record(id, after, effects)
 }
 
-pub fn World.prune(edit self, id: Size, count: SpareCount) {
+pub fn World.prune(edit self, id: Size, count: KeepCount) {
   var after = copy @nodes[id]
   effects = after.prune(count)
   @record(id, after, effects)
