@@ -1,12 +1,11 @@
 // Runs the nodes on the simulated network, and watches what they do. It decides nothing for them.
 import ./network { Network }
 import ./node { Effect, KeptSave, Node }
-import ./protocol { Packet, Reason, Round, KeepCount }
+import ./protocol { Cause, KeepCount, Packet, Reason, Round }
 import ./worker { Message, Policy, Receipt }
 
 // Something that starts a round, at a number of ticks into an incident.
 pub data Trigger { worker: Size, cause: Cause, tick: u32 }
-pub type Cause = crash | tidy | prune(KeepCount)
 
 pub type Step = sent(Text) | received(Text) | saved(Text)
 
@@ -110,7 +109,7 @@ pub fn Cluster.run_incident(edit self, triggers: [Trigger]) -> Incident {
     now = trigger.tick
     effects = match trigger.cause {
       :crash => @nodes[trigger.worker].restart()
-      :tidy => @nodes[trigger.worker].start_round()
+      :tidy => @nodes[trigger.worker].tidy()
       :prune(count) => @nodes[trigger.worker].prune(count)
     }
 

@@ -1,8 +1,9 @@
 // Long scripts have to run in memory and time that are in proportion to them.
 import random
 import tasks
-import ./cluster { Cause, Cluster, Trigger }
+import ./cluster { Cluster, Trigger }
 import ./network { Network }
+import ./protocol { Cause }
 import ./script
 import ./story
 import ./worker { Policy }

@@ -1,28 +1,27 @@
 // Turns a round's survey into an order for each worker.
 import ./history { History }
 import ./line { Dependency, Outlook, Plan, Survey, is_outlook, is_plan, saves_left }
-import ./protocol { Fallback, Order, is_part_of }
+import ./protocol { Fallback, Order, Round, is_part_of }
 
 pub data Decision { orders: List<Order>, dependencies: List<Dependency> }
 
-pub spec fn Decision.follows(self, plan: Plan, pruner: Size?) -> Bool {
+pub spec fn Decision.follows(self, plan: Plan, round: Round) -> Bool {
   identical(@dependencies, plan.dependencies)
     and @orders.size == plan.line.size
-    and every worker, order in @orders { is_part_of(order, plan, worker, pruner) }
+    and every worker, order in @orders { is_part_of(order, plan, worker, round) }
 }
 
 // Returns none if the saves couldn't recover from some crash.
-pub fn decide(survey: Survey, pruner: Size?) -> Decision? {
+pub fn decide(survey: Survey, round: Round) -> Decision? {
   claim if result is some(decision) {
     any plan: Plan {
-      is_plan(survey.histories, plan) and decision.follows(plan, pruner)
+      is_plan(survey.histories, plan) and decision.follows(plan, round)
     }
   }
 
-  if pruner is some(worker) {
-    for_prune(try survey.outlook(worker), worker)
-  } else {
-    for_all(try survey.plan())
+  match round.cause {
+    :crash | :tidy => for_all(try survey.plan())
+    :prune(_) => for_prune(try survey.outlook(round.leader), round)
   }
 }
 
@@ -32,9 +31,11 @@ pub proof fn order_keeps_what_the_plan_does(
   histories: [History],
   plan: Plan,
   worker: Size,
+  round: Round,
   order: Order,
 ) {
-  require is_plan(histories, plan), is_part_of(order, plan, worker, none)
+  require round.cause is not :prune(_)
+  require is_plan(histories, plan), is_part_of(order, plan, worker, round)
   claim every position in 0..saves_left(histories, plan.line, worker) {
     order.needed_saves().has(position)
       == any fallback in plan.fallbacks { fallback.get(worker) == position }
@@ -52,7 +53,7 @@ pub proof fn order_keeps_what_the_plan_does(
 }
 
 fn for_all(plan: Plan) -> Decision {
-  claim result.follows(plan, none)
+  claim every round: Round { result.follows(plan, round) }
 
   var orders = plan.line.map(position => Order { position, fallbacks: [] })
   for crashed, fallback in plan.fallbacks {
@@ -70,12 +71,13 @@ fn for_all(plan: Plan) -> Decision {
   Decision { orders, dependencies: plan.dependencies }
 }
 
-fn for_prune(outlook: Outlook, pruner: Size) -> Decision {
-  require pruner < outlook.line.size
+fn for_prune(outlook: Outlook, round: Round) -> Decision {
+  require round.cause is :prune(_), round.leader < outlook.line.size
   claim every plan: Plan {
-    if is_outlook(plan, pruner, outlook) { result.follows(plan, pruner) }
+    if is_outlook(plan, round.leader, outlook) { result.follows(plan, round) }
   }
 
+  pruner = round.leader
   var orders = outlook.line.map(position => Order { position, fallbacks: [] })
   for crashed, position in outlook.fallbacks {
     invariant every fallback: Fallback {

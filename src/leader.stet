@@ -2,11 +2,10 @@
 import ./decision { Decision }
 import ./history { History }
 import ./line { Dependency, Plan, Survey, is_plan }
-import ./protocol { Briefing, Order, Reason, Reply, Request, Standing, is_part_of }
+import ./protocol { Briefing, Order, Reason, Reply, Request, Round, Standing, is_part_of }
 
 pub type Leader {
   pub readonly worker_count: Size,
-  pub readonly pruner: Size?,  // This is the leader's own worker, if the round is a prune.
   pub readonly unanswered: Map<Size, Request>,
   pub readonly reports: Map<Size, History> = Map(),
   pub readonly standings: Map<Size, Standing> = Map(),
@@ -38,21 +37,21 @@ spec fn puts_into_words(reports: Map<Size, History>, step: Dependency, reason: R
 }
 
 // Every worker is being asked to carry out its part of one plan, which these reasons explain.
-pub spec fn Leader.is_ordering(self, plan: Plan, reasons: [Reason]) -> Bool {
+pub spec fn Leader.is_ordering(self, round: Round, plan: Plan, reasons: [Reason]) -> Bool {
   reasons.size == plan.dependencies.size
     and every at, reason in reasons { puts_into_words(@reports, plan.dependencies[at], reason) }
     and every worker in 0..@worker_count {
-      @unanswered.get(worker) is some(:restore(order)) and is_part_of(order, plan, worker, @pruner)
+      @unanswered.get(worker) is some(:restore(order)) and is_part_of(order, plan, worker, round)
     }
 }
 
 // The plan is the right one for the histories that were reported.
-pub spec fn Leader.has_planned(self, reasons: [Reason]) -> Bool {
+pub spec fn Leader.has_planned(self, round: Round, reasons: [Reason]) -> Bool {
   any histories: List<History> {
     any plan: Plan {
       are_reported(@reports, @worker_count, histories)
         and is_plan(histories, plan)
-        and @is_ordering(plan, reasons)
+        and @is_ordering(round, plan, reasons)
     }
   }
 }
@@ -72,9 +71,8 @@ pub spec fn Leader.is_briefing(self) -> Bool {
 }
 
 // The leader has noted at most this one reply, and each request that's new follows from its notes.
-pub spec fn Leader.has_heard(self, before: Leader, from: Int, reply: Reply) -> Bool {
+pub spec fn Leader.has_heard(self, before: Leader, round: Round, from: Int, reply: Reply) -> Bool {
   @worker_count == before.worker_count
-    and @pruner == before.pruner
     and every worker, report in @reports {
       before.reports.get(worker) is some(known) and identical(known, report)
         or worker == from and reply is :paused(heard) and identical(heard, report)
@@ -85,25 +83,31 @@ pub spec fn Leader.has_heard(self, before: Leader, from: Int, reply: Reply) -> B
     }
     and every worker, request in @unanswered {
       before.unanswered.get(worker) is some(asked) and identical(asked, request)
-        or @calls_for(worker, request)
+        or @calls_for(round, worker, request)
     }
 }
 
-pub spec fn Leader.calls_for(self, to: Int, request: Request) -> Bool {
+pub spec fn Leader.calls_for(self, round: Round, to: Int, request: Request) -> Bool {
   match request {
     :pause => false
     :restore(order) => any histories: List<History> {
       any plan: Plan {
         are_reported(@reports, @worker_count, histories)
           and is_plan(histories, plan)
-          and is_part_of(order, plan, to, @pruner)
+          and is_part_of(order, plan, to, round)
       }
     }
-    :resume(briefing) => briefing.incarnations.size == @worker_count
-      and every worker, incarnation in briefing.incarnations {
-        @standings.get(worker)?.incarnation == incarnation
-      }
+    :resume(_) => @calls_for_resume(request)
   }
+}
+
+// The request is to resume, with the incarnations that the workers reported.
+pub spec fn Leader.calls_for_resume(self, request: Request) -> Bool {
+  request is :resume(briefing)
+    and briefing.incarnations.size == @worker_count
+    and every worker, incarnation in briefing.incarnations {
+      @standings.get(worker)?.incarnation == incarnation
+    }
 }
 
 // The leader has heard nothing yet, and is asking everyone to pause.
@@ -115,17 +119,17 @@ pub spec fn Leader.is_starting(self, worker_count: Int) -> Bool {
     and every _, request in @unanswered { request is :pause }
 }
 
-pub fn Leader.new(worker_count: Size, pruner: Size?) -> Leader {
-  claim result.is_starting(worker_count) and result.pruner == pruner
+pub fn Leader.new(worker_count: Size) -> Leader {
+  claim result.is_starting(worker_count)
 
-  var leader = Leader { worker_count, pruner, unanswered: Map() }
+  var leader = Leader { worker_count, unanswered: Map() }
   for worker in 0..worker_count { leader.unanswered[worker] = :pause }
   leader
 }
 
-pub fn Leader.hear(edit self, from: Size, take reply: Reply) -> Progress {
+pub fn Leader.hear(edit self, round: Round, from: Size, take reply: Reply) -> Progress {
   spec awaited = (old @unanswered).get(from) is some(request) and answers(old reply, request)
-  claim @has_heard(old self, from, reply)
+  claim @has_heard(old self, round, from, reply)
   claim if not awaited { identical(self, old self) }
 
   // It moves on just when the last reply that it's waiting for comes.
@@ -156,7 +160,7 @@ pub fn Leader.hear(edit self, from: Size, take reply: Reply) -> Progress {
   }
 
   claim match result {
-    :traced(reasons) => @has_planned(reasons)
+    :traced(reasons) => @has_planned(round, reasons)
     :all_restored => @is_briefing()
     :waiting | :finished => every worker: Size {
       if awaited and worker == from {
@@ -174,7 +178,7 @@ pub fn Leader.hear(edit self, from: Size, take reply: Reply) -> Progress {
   match take reply {
     :paused(report) => {
       @reports[from] = report
-      if is_last { return :traced(@order_restores()) }
+      if is_last { return :traced(@order_restores(round)) }
     }
     :restored(standing) => {
       @standings[from] = standing
@@ -196,13 +200,13 @@ table answers(reply: Reply, request: Request) -> Bool {
   _            | _           => false
 }
 
-fn Leader.order_restores(edit self) -> List<Reason> {
-  claim @has_planned(result)
-  claim every worker, request in @unanswered { @calls_for(worker, request) }
+fn Leader.order_restores(edit self, round: Round) -> List<Reason> {
+  claim @has_planned(round, result)
+  claim every worker, request in @unanswered { @calls_for(round, worker, request) }
   claim identical(self, Leader { ..old self, unanswered: @unanswered })
 
   survey = Survey.new(List.filled_by(@worker_count, worker => @reports[worker]))
-  Decision { orders, dependencies } = decision.decide(survey, @pruner)
+  Decision { orders, dependencies } = decision.decide(survey, round)
     else panic("the saves that are kept always include a compatible set")
   for worker, order in take orders { @unanswered[worker] = :restore(order) }
   dependencies.map(dependency => @reason_for(dependency))
@@ -225,7 +229,7 @@ fn Leader.reason_for(self, dependency: Dependency) -> Reason {
 
 fn Leader.order_resumes(edit self) {
   claim @is_briefing()
-  claim every worker, request in @unanswered { @calls_for(worker, request) }
+  claim every _, request in @unanswered { @calls_for_resume(request) }
   claim identical(self, Leader { ..old self, unanswered: @unanswered })
 
   briefing = Briefing {
@@ -237,7 +241,7 @@ fn Leader.order_resumes(edit self) {
 
   for worker in 0..@worker_count {
     invariant every to, request in @unanswered {
-      to < @worker_count and (to >= worker or @calls_for(to, request))
+      to < @worker_count and (to >= worker or @calls_for_resume(request))
     }
 
     @unanswered[worker] = :resume(briefing)

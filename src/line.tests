@@ -1,6 +1,6 @@
 import random
 import ./history { Save }
-import ./protocol { Round }
+import ./protocol { KeepCount, Round }
 import ./state { State }
 import ./worker { Policy, Worker }
 
@@ -143,7 +143,7 @@ fn random_run(policy: Policy, count: WorkerCount, seed: Int) -> List<Recovery> {
       prune = Round {
         number: 2 * round,
         leader: rng.below(count),
-        prunes_to: u32(1 + rng.below(2)),
+        cause: :prune(KeepCount(1 + rng.below(2))),
       }
 
       recoveries.push(recover_both(edit kept, edit all, prune))
@@ -155,7 +155,8 @@ fn random_run(policy: Policy, count: WorkerCount, seed: Int) -> List<Recovery> {
       kept[id].restart()
     }
 
-    recoveries.push(recover_both(edit kept, edit all, Round { number: 2 * round + 1, leader: 0 }))
+    crash = Round { number: 2 * round + 1, leader: 0, cause: :crash }
+    recoveries.push(recover_both(edit kept, edit all, crash))
   }
 
   recoveries

@@ -435,7 +435,7 @@ fn Scramble.take_turn(edit self, edit rng: random.Rng, name: Str) {
   // A larger cluster's rounds take longer, so it gets more turns that just deliver a packet.
   match rng.below(200 * max(@nodes.size - 2, 1)) {
     0 | 1 => @act(id, true, (edit each) => each.restart())
-    2 => @act(id, false, (edit each) => each.start_round())
+    2 => @act(id, false, (edit each) => each.tidy())
     3..=18 if is_working => {
       @messages.push(@nodes[id].send(name, rng.below(@nodes.size)))
       @model.send(id, name)

@@ -4,7 +4,7 @@ import ./protocol { Round }
 fn carried(seed: Int, loss: LossPercent, to: Size) -> List<Size> {
   var network = Network.new(seed, loss), numbers = List<Size>()
   for number in 0..1000 {
-    round = Round { number, leader: 0 }
+    round = Round { number, leader: 0, cause: :tidy }
     _ = network.post(0, Packet { from: 0, to, round, body: :request(:pause) })
   }
 

@@ -1,7 +1,9 @@
 // The rules that each node follows. A node knows only its own worker and the packets that reach it,
 // and it acts by returning effects for its surroundings to carry out.
 import ./leader { Leader }
-import ./protocol { Briefing, Order, Packet, Reason, Reply, Request, Round, KeepCount, Standing }
+import ./protocol {
+  Briefing, Cause, KeepCount, Order, Packet, Reason, Reply, Request, Round, Standing,
+}
 import ./worker { Message, Policy, Receipt, Worker, names_not_at, saves_at }
 
 // How long a leader waits for a reply before it asks again.
@@ -22,13 +24,12 @@ pub data KeptSave { name: Text, needed_for: List<Size> }
 
 pub type Node {
   pub readonly worker: Worker,
-  // The round is on storage, and survives a crash.
-  pub readonly round: Round = Round { number: 0, leader: 0 },
+  // The round is on storage, and survives a crash. At first, it's as if a tidy had just ended.
+  pub readonly round: Round = Round { number: 0, leader: 0, cause: :tidy },
   pub readonly phase: Phase = :working,
   pub readonly leader: Leader? = none,
   ticks_waited: Size = 0,
 }
-  claim if @leader is some(leading) { leading.pruner == @round.pruner() }
   claim every pub method { @worker.follows(old @worker) }
 
   // Only a packet can put a node to work. Otherwise it's at work only if it was already, in the
@@ -66,7 +67,7 @@ pub spec fn Node.vouches_for_all(self, effects: [Effect]) -> Bool {
     match effect {
       :transmit(packet) => @vouches_for(packet)
       :resend(message) => @worker.stands_by(message)
-      :traced(reasons) => @leader is some(leading) and leading.has_planned(reasons)
+      :traced(reasons) => @leader is some(leading) and leading.has_planned(@round, reasons)
       else => true
     }
   }
@@ -93,16 +94,13 @@ pub proof fn pruning_keeps_the_rest(before: Worker, round: Round, order: Order, 
   require has_carried_out(before, round, order, after)
 
   spec left = before.saves.first_items(order.position + 1)
-  claim if round.prunes_to == 0 {
-    identical(after.saves, saves_at(left, order.needed_saves(), left.size))
-  } else if before.id == round.leader {
-    identical(after.saves.last_items(round.prunes_to), left.last_items(round.prunes_to))
-      and identical(
-        after.saves,
-        saves_at(left, order.needed_saves(), max(left.size - round.prunes_to, 0)),
-      )
-  } else {
-    identical(after.saves, left)
+  claim match round.cause {
+    :crash | :tidy => identical(after.saves, saves_at(left, order.needed_saves(), left.size))
+    :prune(count) if before.id == round.leader => identical(
+      after.saves.last_items(count),
+      left.last_items(count),
+    ) and identical(after.saves, saves_at(left, order.needed_saves(), max(left.size - count, 0)))
+    :prune(_) => identical(after.saves, left)
   }
 }
 
@@ -168,26 +166,22 @@ pub fn Node.receive(edit self, message: Message, line_number: Int) -> Receipt? {
 
 // Starts again on another machine, with only what's on storage.
 pub fn Node.restart(edit self) -> List<Effect> {
-  claim @round > old @round and @phase is :paused and @vouches_for_all(result)
+  claim @round.is_above(old @round) and @phase is :paused and @vouches_for_all(result)
   claim @leader is some(leading) and leading.is_starting(@worker.present.sent.size)
-  claim identical(@worker.saves, old @worker.saves) and @round.prunes_to == 0
+  claim identical(@worker.saves, old @worker.saves) and @round.cause is :crash
   claim @worker.saves.last() is some(newest) and identical(@worker.present, newest.state)
 
   @worker.restart()
   var effects: List<Effect> = [:restarted(@worker.saves[@worker.saves.size - 1].name)]
-  effects + @start_round()
+  effects + @start_round(:crash)
 }
 
-// If nobody has crashed, a round rolls nobody back, and just discards the saves that aren't needed.
-pub fn Node.start_round(edit self, prunes_to: u32 = 0) -> List<Effect> {
-  claim @round > old @round and @phase is :paused and @vouches_for_all(result)
-  claim @leader is some(leading) and leading.is_starting(@worker.present.sent.size)
-  claim identical(@worker, old @worker)
-  claim @round.leader == @worker.id and @round.prunes_to == prunes_to
+// If nobody has crashed, this rolls nobody back, and just discards the saves that aren't needed.
+pub fn Node.tidy(edit self) -> List<Effect> {
+  claim @round.is_above(old @round) and @round.leader == @worker.id and @round.cause is :tidy
+  claim identical(@worker, old @worker) and @vouches_for_all(result)
 
-  @join(Round { number: @round.number + 1, leader: @worker.id, prunes_to })
-  @leader = Leader.new(@worker.present.sent.size, @round.pruner())
-  @ask()
+  @start_round(:tidy)
 }
 
 // A node can't tell by itself which of its older saves a recovery could need, so it leads a round.
@@ -196,10 +190,21 @@ pub fn Node.prune(edit self, count: KeepCount) -> List<Effect> {
   claim if @worker.saves.size <= count {
     identical(self, old self) and result.is_empty()
   } else {
-    @round > old @round and @round.leader == @worker.id and @round.prunes_to == count
+    @round.is_above(old @round) and @round.leader == @worker.id and @round.cause == :prune(count)
   }
 
-  if @worker.saves.size <= count { [] } else { @start_round(count) }
+  if @worker.saves.size <= count { [] } else { @start_round(:prune(count)) }
+}
+
+fn Node.start_round(edit self, cause: Cause) -> List<Effect> {
+  claim @round.is_above(old @round) and @phase is :paused and @vouches_for_all(result)
+  claim @leader is some(leading) and leading.is_starting(@worker.present.sent.size)
+  claim identical(@worker, old @worker)
+  claim @round.leader == @worker.id and @round.cause == cause
+
+  @join(Round { number: @round.number + 1, leader: @worker.id, cause })
+  @leader = Leader.new(@worker.present.sent.size)
+  @ask()
 }
 
 fn Node.join(edit self, round: Round) {
@@ -235,13 +240,16 @@ fn Node.transmit(self, to: Size, take body: protocol.Body) -> Effect {
 
 pub fn Node.handle(edit self, take packet: Packet) -> List<Effect> {
   // A packet from a round that has been overtaken changes nothing.
-  claim if (old packet).round < old @round { result.is_empty() and identical(self, old self) }
+  claim if not (old packet).round.is_at_least(old @round) {
+    result.is_empty() and identical(self, old self)
+  }
+
   claim @vouches_for_all(result)
 
   // A packet from a higher round pauses the node first. After that, only the round's own order
   // restores it, only the round's own briefing puts it back to work, and each does so once.
-  claim if packet.round >= old @round {
-    spec before: Phase = if packet.round > old @round { :paused } else { old @phase }
+  claim if packet.round.is_at_least(old @round) {
+    spec before: Phase = if packet.round.is_above(old @round) { :paused } else { old @phase }
     @round == packet.round and match (before, packet.body) {
       (:paused, :request(:restore(order))) =>
         @phase is :restored and has_carried_out(old @worker, @round, order, @worker)
@@ -258,7 +266,7 @@ pub fn Node.handle(edit self, take packet: Packet) -> List<Effect> {
       and (identical(leading, before)
         or packet.round == @round
           and packet.body is :reply(reply)
-          and leading.has_heard(before, packet.from, reply))
+          and leading.has_heard(before, @round, packet.from, reply))
   }
 
   // A request is answered, unless the node has gone past it.
@@ -274,8 +282,8 @@ pub fn Node.handle(edit self, take packet: Packet) -> List<Effect> {
     any effect in result { effect is :traced(_) }
   }
 
-  if packet.round < @round { return [] }
-  if packet.round > @round { @join(packet.round) }
+  if packet.round.is_above(@round) { @join(packet.round) }
+  if packet.round != @round { return [] }
   match take packet.body {
     :request(request) => @obey(request)
     :reply(reply) => @hear(packet.from, reply)
@@ -337,7 +345,7 @@ fn Node.restore(edit self, order: Order) -> Effect {
 
 fn Node.hear(edit self, from: Size, take reply: Reply) -> List<Effect> {
   edit leading = @leader else return []
-  match leading.hear(from, reply) {
+  match leading.hear(@round, from, reply) {
     :waiting => []
     :traced(reasons) => {
       var effects: List<Effect> = [:traced(reasons)]

@@ -28,7 +28,7 @@ test "a restart rolls back the receiver of a lost message, and says why" {
 test "a message waits while its receiver is paused" {
   var nodes = new_nodes(2)
   message = nodes[0].send("m1", 1)
-  requests = nodes[1].start_round()
+  requests = nodes[1].tidy()
   expect nodes[1].receive(message, 1) is none
   _ = finish(edit nodes, requests)
   expect nodes[1].receive(message, 1) == :accepted
@@ -45,7 +45,8 @@ test "of two rounds at once, only the higher one decides" {
   var nodes = new_nodes(3)
   effects = finish(edit nodes, nodes[0].restart() + nodes[2].restart())
   expect effects.count(effect => effect is :traced(_)) == 1
-  expect nodes.all(node => node.is_idle() and node.round == Round { number: 1, leader: 2 })
+  higher = Round { number: 1, leader: 2, cause: :crash }
+  expect nodes.all(node => node.is_idle() and node.round == higher)
 }
 
 fn save_names(nodes: [Node]) -> List<List<Text>> {
@@ -62,7 +63,7 @@ test "a node prunes only its own saves, and keeps the newest and those that a cr
   expect save_names(nodes) == [["start", "a3", "a4"], ["start", "b1"]]
 
   // The next round protects no save.
-  _ = finish(edit nodes, nodes[0].start_round())
+  _ = finish(edit nodes, nodes[0].tidy())
   expect save_names(nodes) == [["start", "a4"], ["b1"]]
 }
 

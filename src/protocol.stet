@@ -10,23 +10,29 @@ import ./state { Inboxes }
 // How many of its newest saves a worker keeps when it prunes.
 pub type KeepCount = u32 where it >= 1
 
-// If rounds overlap, every node follows the highest. No two have the same number and leader.
-pub data Round {
-  number: Size,
-  leader: Size,
-  prunes_to: u32 = 0,  // This is a KeepCount if the leader is pruning, and otherwise 0.
+// What the leader did to begin a round.
+pub type Cause = crash | tidy | prune(KeepCount)
+
+pub data Round { number: Size, leader: Size, cause: Cause }
+
+// If rounds overlap, every node joins the highest. No two have the same number and leader.
+pub fn Round.is_above(self, other: Round) -> Bool {
+  @number > other.number or @number == other.number and @leader > other.leader
 }
 
-pub Round is Ordered
+pub spec fn Round.is_at_least(self, other: Round) -> Bool { self == other or @is_above(other) }
 
-pub fn Round.pruner(self) -> Size? {
-  if @prunes_to == 0 { none } else { @leader }
+pub proof fn one_of_two_rounds_is_higher(one: Round, other: Round) {
+  require (one.number, one.leader) != (other.number, other.leader)
+  claim one.is_above(other) != other.is_above(one)
 }
 
 // A worker's saves from this position on are *protected*: they stay even if no recovery needs them.
 pub fn Round.first_protected(self, worker: Size, save_count: Size) -> Size {
-  if @prunes_to == 0 { return save_count }
-  if worker == @leader and save_count > @prunes_to { save_count - @prunes_to } else { 0 }
+  match @cause {
+    :crash | :tidy => save_count
+    :prune(count) => if worker == @leader and save_count > count { save_count - count } else { 0 }
+  }
 }
 
 pub data Packet { from: Size, to: Size, round: Round, body: Body }
@@ -66,9 +72,9 @@ pub spec fn sends_back(plan: Plan, worker: Int, fallback: Fallback) -> Bool {
 
 // The order is this worker's part of the plan. While another prunes, a worker keeps all its saves,
 // so it needn't be told its fallbacks.
-pub spec fn is_part_of(order: Order, plan: Plan, worker: Int, pruner: Size?) -> Bool {
+pub spec fn is_part_of(order: Order, plan: Plan, worker: Int, round: Round) -> Bool {
   plan.line.get(worker) == order.position
-    and if pruner is none or pruner == worker {
+    and if round.cause is not :prune(_) or worker == round.leader {
       every fallback: Fallback {
         order.fallbacks.has(fallback) == sends_back(plan, worker, fallback)
       }

@@ -1,6 +1,6 @@
 // Reads a script. Every mistake is found here, before anything runs.
-import ./cluster { Cause, Trigger }
-import ./protocol { KeepCount }
+import ./cluster { Trigger }
+import ./protocol { Cause, KeepCount }
 import ./worker
 
 pub type Action =

@@ -2,7 +2,7 @@
 import ./cluster { Cluster, Delivery, Event, Fate, Incident, Step, Trigger }
 import ./network { Network }
 import ./node { KeptSave }
-import ./protocol { Reason, KeepCount }
+import ./protocol { KeepCount, Reason }
 import ./script { Action, Script }
 import ./worker { Policy }
 

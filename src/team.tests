@@ -10,7 +10,7 @@ test "a rally is stopped at its newest saves, through one crash after another" {
     }
 
     newest = team.workers[0].saves.last()
-    _ = team.recover([true, false], Round { number: lap + 1, leader: 0 })
+    _ = team.recover([true, false], Round { number: lap + 1, leader: 0, cause: :crash })
     expect team.workers[0].present == newest?.state
     expect team.workers.map(each => each.saves.map(save => save.name))
       == [["s{4 * lap + 2}"], ["forced#{4 * lap + 3}"]]

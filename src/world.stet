@@ -7,7 +7,7 @@ import ./history { History }
 import ./leader { Leader }
 import ./line { Plan, is_compatible, is_no_later, is_plan, latest_line }
 import ./node { Effect, Node, has_carried_out }
-import ./protocol { Order, Packet, Reply, Request, Round, KeepCount, is_part_of }
+import ./protocol { KeepCount, Order, Packet, Reply, Request, Round, is_part_of }
 import ./worker { Message, Policy, Receipt, Worker }
 
 part proofs/world, proofs/orders
@@ -85,7 +85,7 @@ spec fn is_ordered(pauses: Pauses, count: Int, round: Round, id: Int, order: Ord
     any plan: Plan {
       are_real(pauses, count, round, histories)
         and is_plan(histories, plan)
-        and is_part_of(order, plan, id, round.pruner())
+        and is_part_of(order, plan, id, round)
     }
   }
 }
@@ -104,12 +104,12 @@ spec fn are_current(nodes: [Node], endings: Endings, round: Round, incarnations:
 }
 
 spec fn has_restored(each: Node, endings: Endings, round: Round, incarnation: Size) -> Bool {
-  (each.round > round
+  (each.round.is_above(round)
       or each.round == round
         and each.phase is not :paused
         and each.worker.incarnation == incarnation)
     and if endings.get((each.worker.id, incarnation)) is some(ending) {
-      ending > round
+      ending.is_above(round)
     } else {
       true
     }
@@ -131,8 +131,8 @@ pub proof fn only_a_crash_undoes_work(earlier: World, later: World, id: Size) {
 
   spec (before, after) = (earlier.nodes[id].worker, later.nodes[id].worker)
   claim identical(after.present, before.present)
-  claim if round.prunes_to > 0 {
-    identical(after.saves.last_items(round.prunes_to), before.saves.last_items(round.prunes_to))
+  claim if round.cause is :prune(count) {
+    identical(after.saves.last_items(count), before.saves.last_items(count))
       and (id == round.leader or identical(after.saves, before.saves))
   }
 
@@ -140,11 +140,10 @@ pub proof fn only_a_crash_undoes_work(earlier: World, later: World, id: Size) {
     if is_ordered(later.pauses, later.nodes.size, round, id, order)
         and has_carried_out(before, round, order, after) {
       identical(after.present, before.present)
-        and (round.prunes_to == 0
-          or identical(
-            after.saves.last_items(round.prunes_to),
-            before.saves.last_items(round.prunes_to),
-          ) and (id == round.leader or identical(after.saves, before.saves)))
+        and if round.cause is :prune(count) {
+          identical(after.saves.last_items(count), before.saves.last_items(count))
+            and (id == round.leader or identical(after.saves, before.saves))
+        }
     }
   } by {
     order_is_to_stay(earlier, later.pauses, round, id, order)
@@ -175,7 +174,7 @@ pub fn World.crash(edit self, id: Size) {
 
 pub fn World.tidy(edit self, id: Size) {
   var after = copy @nodes[id]
-  effects = after.start_round()
+  effects = after.tidy()
   @record(id, after, effects)
 }
 
@@ -221,7 +220,8 @@ pub fn World.deliver_message(edit self, at: Size, line_number: Int = 0) -> Recei
   claim if result == :accepted {
     sender.worker.stands_by(message)
       or (old @endings).get((message.from, message.incarnation)) is some(ending)
-        and receiver.round < ending <= sender.round
+        and ending.is_above(receiver.round)
+        and sender.round.is_at_least(ending)
   }
 
   // A node that's at work in the sender's round accepts just the messages that stand and are new.
@@ -248,7 +248,7 @@ fn World.record(edit self, id: Size, after: Node, effects: [Effect]) {
   incarnation = @nodes[id].worker.incarnation
   if after.worker.incarnation > incarnation { @endings[(id, incarnation)] = after.round }
   proof step_is_sound(nodes, endings, @endings, @packets, @messages, id, after, effects)
-  if after.round > @nodes[id].round { @pauses[(after.round, id)] = after.worker }
+  if after.round.is_above(@nodes[id].round) { @pauses[(after.round, id)] = after.worker }
   proof step_is_orderly(nodes, pauses, @pauses, @packets, id, after, effects)
   @nodes[id] = after
   for effect in effects {

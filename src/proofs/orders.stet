@@ -26,7 +26,7 @@ spec fn is_in_step(pauses: Pauses, count: Int, id: Size, each: Node) -> Bool {
 }
 
 spec fn is_orderly(nodes: [Node], pauses: Pauses, packets: [Packet]) -> Bool {
-  every key, _ in pauses { key.1 < nodes.size and key.0 <= nodes[key.1].round }
+  every key, _ in pauses { key.1 < nodes.size and nodes[key.1].round.is_at_least(key.0) }
     and every id, each in nodes {
       is_in_step(pauses, nodes.size, id, each)
         and (each.phase is not :paused
@@ -40,7 +40,7 @@ spec fn is_orderly_step(nodes: [Node], pauses: Pauses, id: Size, after: Node) ->
   id < nodes.size
     and is_in_step(pauses, nodes.size, id, after)
     and are_compatible(nodes.with_item_at(id, after))
-    and if after.round > nodes[id].round {
+    and if after.round.is_above(nodes[id].round) {
       after.phase is :paused
     } else {
       after.round == nodes[id].round
@@ -78,7 +78,7 @@ proof fn step_is_orderly(
   require is_orderly(nodes, pauses, packets), is_orderly_step(nodes, pauses, id, after)
   require after.worker.id == id, after.vouches_for_all(effects), keeps_all(pauses, later)
   require every key, _ in later { pauses.has(key) or key == (after.round, id) }
-  require if after.round > nodes[id].round {
+  require if after.round.is_above(nodes[id].round) {
     later.get((after.round, id)) is some(paused) and identical(paused, after.worker)
   }
 
@@ -100,9 +100,8 @@ proof fn notes_stay_real(
   reply: Reply,
 ) {
   require has_real_notes(pauses, count, round, before), before.worker_count == count
-  require before.pruner == round.pruner()
   require if reply is :paused(report) { is_real(pauses, round, from, report) }
-  require after.has_heard(before, from, reply)
+  require after.has_heard(before, round, from, reply)
   claim has_real_notes(pauses, count, round, after)
 }
 

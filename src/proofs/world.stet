@@ -68,7 +68,7 @@ spec fn is_sound(nodes: [Node], endings: Endings, packets: [Packet], messages: [
     and every key, ending in endings {
       key.0 < nodes.size
         and key.1 < nodes[key.0].worker.incarnation
-        and ending <= nodes[key.0].round
+        and nodes[key.0].round.is_at_least(ending)
     }
 }
 
@@ -76,10 +76,10 @@ spec fn is_sound(nodes: [Node], endings: Endings, packets: [Packet], messages: [
 spec fn is_step(before: Node, after: Node) -> Bool {
   after.worker.id == before.worker.id
     and after.worker.present.sent.size == before.worker.present.sent.size
-    and after.round >= before.round
+    and after.round.is_at_least(before.round)
     and after.worker.follows(before.worker)
     and (before.phase is :paused
-      or after.round > before.round
+      or after.round.is_above(before.round)
       or after.phase is not :paused and after.worker.incarnation == before.worker.incarnation)
 }
 
@@ -124,6 +124,6 @@ proof fn notes_stay_true(
 ) {
   require has_true_notes(nodes, endings, round, before),
     is_true_reply(nodes, endings, round, from, reply)
-  require after.has_heard(before, from, reply)
+  require after.has_heard(before, round, from, reply)
   claim has_true_notes(nodes, endings, round, after)
 }
