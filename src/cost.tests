@@ -1,4 +1,6 @@
-// Long scripts have to run in memory and time that are in proportion to them.
+// Runs large scripts under limits on memory and time. Among a few workers, the limits are in
+// proportion to the script. In a large cluster, several allow for the square of its size, since
+// each worker has a count for every other. Time is counted in steps, so the machine doesn't matter.
 import random
 import tasks
 import ./cluster { Cluster, Trigger }
@@ -13,6 +15,23 @@ fn tell_within(limits: tasks.Limits, lines: [Text], policy: Policy = :free) -> T
   plot = script.parse(lines.join("\n"))
   tasks.isolated(limits, () => story.tell(plot, Network.new(1, 10), false, policy: policy))
 }
+
+fn workers_line(count: Size) -> Text { "workers {List.filled_by(count, id => "w{id}").join(" ")}" }
+
+fn save_lines(workers: Size, name: Str) -> List<Text> {
+  List.filled_by(workers, id => "w{id} saves {name}")
+}
+
+// Each worker passes a message to the one that's this far along the ring. There's an item for each.
+fn ring_lines(workers: Size, lap: Int, distance: Size = 1) -> List<Text> {
+  List.filled_by(workers, from => {
+    to = (from + distance) % workers
+    name = "m{lap}.{from}.{to}"
+    "w{from} sends {name} to w{to}\nw{to} receives {name}"
+  })
+}
+
+// Memory for long scripts among a few workers.
 
 test "saves stay small while many messages are overdue" {
   var lines: List<Text> = ["workers ann bob"]
@@ -60,21 +79,52 @@ test "a few workers need at most 2 KB a line, however their messages arrive" {
   _ = tell_within(tasks.Limits { memory: 2048 * lines.size }, lines, each(Policy.all))
 }
 
+// Memory for many crashes on one line.
+
+// This is 500 MB for a thousand workers.
+fn memory_for(workers: Size) -> tasks.Limits { tasks.Limits { memory: 500 * workers * workers } }
+
+test "a power cut needs no more memory than the square of the cluster's size" {
+  saves = save_lines(200, "s")
+  crashes = List.filled_by(200, id => "w{id} crashes")
+  text = tell_within(memory_for(200), [workers_line(200)] + saves + [crashes.join(", ")])
+  expect text.count(" goes back to s, and loses nothing.") == 200
+}
+
+type Sequence = rising | falling | shuffled
+
+test "crashes in any order and at any pace need no more memory than the cluster's size squared" {
+  set_time_limit(120s)
+  workers = 100
+  var lines: List<Text> = [workers_line(workers)]
+  for lap in 0..3 {
+    lines += save_lines(workers, "s{lap}") + ring_lines(workers, lap)
+  }
+
+  // Those that don't crash have unsaved work to report.
+  var ids = List.filled_by(workers, id => id), rng = random.new(1), stride = each(1, 2)
+  ids.retain(id => id % stride == 0)
+  match each(Sequence.all) {
+    :rising => {}
+    :falling => ids.reverse()
+    :shuffled => rng.shuffle(edit ids)
+  }
+
+  // The rounds are overtaken at once, or at each stage, or not at all.
+  gap = each(0, 1, 20, 60, 200)
+  lines.push(List.filled_by(ids.size, at => "w{ids[at]} crashes after {at * gap}").join(", "))
+  expect tell_within(memory_for(workers), lines).count(" restarts ") == ids.size
+}
+
+// Time to trace the dependencies in a large cluster.
+
 const crowd = 400
 
-fn workers_line(count: Size) -> Text { "workers {List.filled_by(count, id => "w{id}").join(" ")}" }
-
-// Each worker reports a count for every other, so this allows for time that grows with the square
-// of the crowd, but not with its cube. A test counts time in steps, so the machine doesn't matter.
+// This allows for time that grows with the square of the crowd, but not with its cube.
 const crowd_limits = tasks.Limits { cpu: :total(200ms) }
 
 test "a large ring is traced quickly" {
-  var lines: List<Text> = [workers_line(crowd)]
-  for id in 0..crowd {
-    next = (id + 1) % crowd
-    lines += ["w{id} sends m{id} to w{next}", "w{next} receives m{id}"]
-  }
-
+  lines = [workers_line(crowd)] + ring_lines(crowd, lap: 0)
   expect tell_within(crowd_limits, lines).count("in case w0 or w1 or ") == crowd
 }
 
@@ -105,48 +155,7 @@ test "many workers that each talk to a few are traced quickly, in any shape" {
   _ = tell_within(crowd_limits, crowd_script(each(Shape.all), each(0, 10, 100)), each(Policy.all))
 }
 
-// This is 500 MB for a thousand workers.
-fn memory_for(workers: Size) -> tasks.Limits { tasks.Limits { memory: 500 * workers * workers } }
-
-test "a power cut needs no more memory than the square of the cluster's size" {
-  saves = List.filled_by(200, id => "w{id} saves s")
-  crashes = List.filled_by(200, id => "w{id} crashes")
-  text = tell_within(memory_for(200), [workers_line(200)] + saves + [crashes.join(", ")])
-  expect text.count(" goes back to s, and loses nothing.") == 200
-}
-
-// Each worker passes a message to the next.
-fn ring_lines(workers: Size, lap: Int) -> List<Text> {
-  List.filled_by(workers, id => {
-    next = (id + 1) % workers
-    "w{id} sends m{lap}.{id} to w{next}\nw{next} receives m{lap}.{id}"
-  })
-}
-
-type Sequence = rising | falling | shuffled
-
-test "nor does any other line of crashes, in any order and at any pace" {
-  set_time_limit(120s)
-  workers = 100
-  var lines: List<Text> = [workers_line(workers)]
-  for lap in 0..3 {
-    lines += List.filled_by(workers, id => "w{id} saves s{lap}") + ring_lines(workers, lap)
-  }
-
-  // Those that don't crash have unsaved work to report.
-  var ids = List.filled_by(workers, id => id), rng = random.new(1), stride = each(1, 2)
-  ids.retain(id => id % stride == 0)
-  match each(Sequence.all) {
-    :rising => {}
-    :falling => ids.reverse()
-    :shuffled => rng.shuffle(edit ids)
-  }
-
-  // The rounds are overtaken at once, or at each stage, or not at all.
-  gap = each(0, 1, 20, 60, 200)
-  lines.push(List.filled_by(ids.size, at => "w{ids[at]} crashes after {at * gap}").join(", "))
-  expect tell_within(memory_for(workers), lines).count(" restarts ") == ids.size
-}
+// Time for one worker's prunes, beside the others' many saves.
 
 // What each worker of a ring does in a lap, besides saving.
 type Traffic =
@@ -155,23 +164,28 @@ type Traffic =
   | domino   // It passes one on just after it saves, so one crash would topple every save.
   | two_way  // The same, but to both its neighbors, so the toppling needn't pass through w0.
 
-fn Cluster.pass(edit self, from: Size, to: Size, lap: Int) {
-  name = "m{lap}.{from}.{to}"
-  @send(from, name, to)
-  _ = @deliver(name, lap)
+fn lap_lines(workers: Size, lap: Int, traffic: Traffic) -> List<Text> {
+  saves = save_lines(workers, "s{lap}")
+  (onward, back) = (ring_lines(workers, lap), ring_lines(workers, lap, distance: workers - 1))
+  match traffic {
+    :quiet => saves
+    :saved => onward + saves
+    :domino => List.filled_by(workers, id => "{saves[id]}\n{onward[id]}")
+    :two_way => List.filled_by(workers, id => "{saves[id]}\n{onward[id]}\n{back[id]}")
+  }
 }
 
+// A cluster after these laps, in which only w0 has pruned.
 fn piled_up(workers: Size, laps: Size, traffic: Traffic, policy: Policy) -> Cluster {
+  var lines: List<Text> = [workers_line(workers)]
+  for lap in 0..laps { lines += lap_lines(workers, lap, traffic) }
   var cluster = Cluster.new(workers, Network.new(1, 10), policy)
-  for lap in 0..laps {
-    if traffic is :saved {
-      for id in 0..workers { cluster.pass(id, (id + 1) % workers, lap) }
-    }
-
-    for id in 0..workers {
-      _ = cluster.save(id, "s{lap}")
-      if traffic is :domino | :two_way { cluster.pass(id, (id + 1) % workers, lap) }
-      if traffic is :two_way { cluster.pass(id, (id + workers - 1) % workers, lap) }
+  for statement in script.parse(lines.join("\n")).statements {
+    match statement.action {
+      :send(from, name, to) => cluster.send(from, name, to)
+      :receive(_, name) => _ = cluster.deliver(name, statement.line_number)
+      :save(owner, name) => _ = cluster.save(owner, name)
+      :prune(_, _) | :incident(_) => panic("a lap has no rounds")
     }
   }
 
@@ -197,13 +211,15 @@ test "one worker prunes quickly while the others' saves pile up" {
   expect prune_regularly(piled_up(10, 5000, :quiet, :free)).size == 50
 }
 
-test "and so it does whatever those saves depend on, under each policy" {
+test "one worker prunes quickly whatever the others' saves depend on, under each policy" {
   set_time_limit(120s)
   cluster = piled_up(6, 4000, each(Traffic.all), each(Policy.all))
 
   // Under `lean`, t0 may be skipped.
   expect prune_regularly(cluster).last_items(47) == List.filled_by(47, turn => "t{turn + 1}")
 }
+
+// Time for one round after another in a large cluster.
 
 // A round sends a few packets to each worker. This allows for those, but not for work on each pair
 // of workers.
@@ -218,7 +234,7 @@ test "a rolling restart is quick, and so is a prune by each worker in turn" {
   expect text.count(" restarts on another machine") + text.count(" prunes start.") == 20
 }
 
-test "and so is any round among workers that each talk to a few" {
+test "each kind of round is quick among many workers that each talk to a few" {
   set_time_limit(120s)
   (cause, traffic) = (each(Cause.crash, Cause.tidy, Cause.prune(1)), each(Traffic.all))
   var cluster = piled_up(1000, 2, traffic, each(Policy.all))
