@@ -162,19 +162,12 @@ fn random_run(policy: Policy, count: WorkerCount, seed: Int) -> List<Recovery> {
   recoveries
 }
 
+// Each seed is a run of its own, since in a loop Stet may leave `random_run`'s claim unchecked.
 test "real workers' recoveries are what the proof about discarding supposes" {
-  (policy, count) = (each(Policy.all), each(1..=4))
-  var discarded = 0
-  for seed in 0..20 {
-    recoveries = random_run(policy, count, seed)
-    last = recoveries[recoveries.size - 1]
-    discarded += last.all.sum(each => each.saves.size) - last.kept.sum(each => each.saves.size)
-  }
+  recoveries = random_run(each(Policy.all), each(1..=4), each(0..20))
+  expect recoveries.size >= 5
 
-  expect discarded >= 20
-}
-
-// In the loop above, Stet may leave `random_run`'s claim unchecked for the last few seeds.
-test "and so is each of those runs by itself" {
-  expect random_run(each(Policy.all), each(1..=4), each(0..20)).size >= 5
+  // A run in which nothing was discarded would show very little.
+  last = recoveries[recoveries.size - 1]
+  expect last.kept.sum(each => each.saves.size) < last.all.sum(each => each.saves.size)
 }
