@@ -21,12 +21,14 @@ test "without loss, every packet arrives, but some twice and out of order" {
   expect Set.of(numbers).size == 1000 and numbers.size > 1000 and not numbers.is_sorted()
 }
 
-test "about the stated share is lost" { expect 650 < Set.of(carried(1, 30, 1)).size < 750 }
+test "about the stated share of packets is lost" {
+  expect 650 < Set.of(carried(1, 30, 1)).size < 750
+}
 
 test "a node's packets to itself are safe" {
   expect carried(1, 99, 0) == List.filled_by(1000, number => number)
 }
 
-test "the seed decides what happens" {
+test "the seed decides which packets arrive, and in what order" {
   expect carried(7, 30, 1) == carried(7, 30, 1) and carried(7, 30, 1) != carried(8, 30, 1)
 }

@@ -1,6 +1,6 @@
 type Small = Int where 1 <= it <= 40
 
-test "it agrees with a Set, and a copy keeps what it had" (changes: List<(Small, Bool)>) {
+test "Numbers agrees with a Set, and a copy keeps what it had" (changes: List<(Small, Bool)>) {
   var numbers = Numbers.empty, plain = Set<Int>(), copies = List<(Numbers, Set<Int>)>()
   for (number, is_member) in changes {
     numbers = numbers.setting(number, is_member)

@@ -9,7 +9,7 @@ fn complaint(script: [u8]) -> Text {
   "none"
 }
 
-test "each kind of statement" {
+test "sends, receives, saves, crashes and tidies are read" {
   expect actions("ann sends m to bob\nbob receives m\nbob saves b1\nann saves b1")
     == [:send(0, "m", 1), :receive(1, "m"), :save(1, "b1"), :save(0, "b1")]
   expect actions("bob crashes, ann tidies after 7") == [
@@ -38,7 +38,7 @@ test "a script has to declare its workers" {
   expect complaint("workers a, b") == "1: workers' names are separated by spaces, not commas"
 }
 
-test "names have to make sense" {
+test "an unknown or repeated name is refused, and so is receiving another's message" {
   expect complaint("workers a\nb crashes") == "2: there's no worker called b"
   expect complaint("workers a\na receives m") == "2: no earlier line sends m"
   expect complaint("workers a b\na sends m to b\na receives m") == "3: m wasn't sent to a"
@@ -48,7 +48,7 @@ test "names have to make sense" {
   expect complaint("workers a\na saves start") == "2: a already has a save called start"
 }
 
-test "other mistakes" {
+test "unknown statements, bad ticks, control characters and bad UTF-8 are refused" {
   for line in ["a", "a dances", "a crashes,", "a saves s, a crashes", "a crashes after"] {
     expect complaint("workers a\n{line}") == "2: {unknown_statement}"
   }
@@ -138,7 +138,7 @@ test "swapping one kind of space for another changes nothing" (seed: Int, stray:
   if stray is none or complaint(plain) == "none" { expect parse(swapped) == parse(plain) }
 }
 
-test "no other character is a space" {
+test "only the listed characters count as spaces" {
   for code in 0..=0xffff {
     char = Char.of(u32(code)) else continue
     if spaces.contains("{char}") or char is '\n' | '#' | ',' { continue }

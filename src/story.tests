@@ -19,7 +19,7 @@ test "each step of a rollback is explained" {
   ]
 }
 
-test "a crash that forces nobody back" {
+test "a crash that forces nobody back gives no reasons" {
   expect last_reply(["ann sends m1 to bob", "bob saves b1", "bob crashes"]) == [
     "bob restarts on another machine, from b1.",
     "ann keeps all its work.",
@@ -29,7 +29,7 @@ test "a crash that forces nobody back" {
   ]
 }
 
-test "each fate of a message" {
+test "a receive says what became of each copy of its message" {
   (send, receive) = ("ann sends m to bob", "bob receives m")
   expect last_reply([send, receive]).is_empty()
   expect last_reply([send, "ann tidies", receive]).is_empty()

@@ -23,7 +23,7 @@ test "an abandoned message is ignored once the round has reached its receiver" {
   expect world.deliver_message(0) == :outdated
 }
 
-test "one that's accepted before that is forgotten again" {
+test "an abandoned message that's accepted before the round arrives is forgotten again" {
   var world = World.new(2)
   world.send(0, "m1", 1)
   world.crash(0)
