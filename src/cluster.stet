@@ -148,7 +148,7 @@ fn Cluster.carry_out(
         incident.fates[id].resent.push(message)
         continue
       }
-      :sorted_saves(kept, discarded) => {
+      :reviewed_saves(kept, discarded) => {
         incident.fates[id].kept = kept
         incident.fates[id].discarded.append(discarded)
         continue

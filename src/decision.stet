@@ -5,7 +5,7 @@ import ./protocol { Fallback, Order, Round, is_part_of }
 
 pub data Decision { orders: List<Order>, dependencies: List<Dependency> }
 
-pub spec fn Decision.follows(self, plan: Plan, round: Round) -> Bool {
+pub spec fn Decision.matches(self, plan: Plan, round: Round) -> Bool {
   identical(@dependencies, plan.dependencies)
     and @orders.size == plan.line.size
     and every worker, order in @orders { is_part_of(order, plan, worker, round) }
@@ -15,7 +15,7 @@ pub spec fn Decision.follows(self, plan: Plan, round: Round) -> Bool {
 pub fn decide(survey: Survey, round: Round) -> Decision? {
   claim if result is some(decision) {
     any plan: Plan {
-      is_plan(survey.histories, plan) and decision.follows(plan, round)
+      is_plan(survey.histories, plan) and decision.matches(plan, round)
     }
   }
 
@@ -53,7 +53,7 @@ pub proof fn order_keeps_what_the_plan_does(
 }
 
 fn for_all(plan: Plan) -> Decision {
-  claim every round: Round { result.follows(plan, round) }
+  claim every round: Round { result.matches(plan, round) }
 
   var orders = plan.line.map(position => Order { position, fallbacks: [] })
   for crashed, fallback in plan.fallbacks {
@@ -74,7 +74,7 @@ fn for_all(plan: Plan) -> Decision {
 fn for_prune(outlook: Outlook, round: Round) -> Decision {
   require round.cause is :prune(_), round.leader < outlook.line.size
   claim every plan: Plan {
-    if is_outlook(plan, round.leader, outlook) { result.follows(plan, round) }
+    if is_outlook(plan, round.leader, outlook) { result.matches(plan, round) }
   }
 
   pruner = round.leader

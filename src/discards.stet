@@ -38,7 +38,7 @@ spec fn Recovery.has_kept(self, worker: Int, place: Int) -> Bool {
 
 // Since the last recovery, the workers may have done anything, and any of them may have crashed.
 // Of the saves that they had then, they need only have kept those on the real plan's fallbacks.
-spec fn Recovery.follows(self, last: Recovery) -> Bool {
+spec fn Recovery.is_next_after(self, last: Recovery) -> Bool {
   is_future(last.all, last.ideal.line, @all) and every worker, history in @all {
     spec older = saves_left(last.all, last.ideal.line, worker)
     history.saves.size >= older
@@ -73,7 +73,7 @@ pub spec fn is_run(recoveries: [Recovery]) -> Bool {
   every index, recovery in recoveries {
     recovery.is_valid()
       and if index > 0 {
-        recovery.follows(recoveries[index - 1])
+        recovery.is_next_after(recoveries[index - 1])
       } else {
         every worker, history in recovery.all {
           every place in 0..history.size() { recovery.has_kept(worker, place) }

@@ -17,7 +17,7 @@ pub type Effect =
   // The rest only say what happened.
   | restarted(save: Text)
   | traced(List<Reason>)
-  | sorted_saves(kept: List<KeptSave>, discarded: List<Text>)  // Neither has protected saves.
+  | reviewed_saves(kept: List<KeptSave>, discarded: List<Text>)  // Neither has protected saves.
 
 // A save, and the workers whose crash would bring its owner back to it.
 pub data KeptSave { name: Text, needed_for: List<Size> }
@@ -30,7 +30,7 @@ pub type Node {
   pub readonly leader: Leader? = none,
   ticks_waited: Size = 0,
 }
-  claim every pub method { @worker.follows(old @worker) }
+  claim every pub method { @worker.is_successor_of(old @worker) }
 
   // Only a packet can put a node to work. Otherwise it's at work only if it was already, in the
   // same round and knowing the same incarnations.
@@ -323,7 +323,7 @@ fn Node.obey(edit self, request: Request) -> List<Effect> {
 fn Node.restore(edit self, order: Order) -> Effect {
   spec left = (old @worker.saves).first_items(order.position + 1)
   claim has_carried_out(old @worker, @round, order, @worker)
-  claim result is :sorted_saves(_, discarded)
+  claim result is :reviewed_saves(_, discarded)
     and discarded
       == names_not_at(left, order.needed_saves(), @round.first_protected(@worker.id, left.size))
 
@@ -340,7 +340,7 @@ fn Node.restore(edit self, order: Order) -> Effect {
     if not needed_for.is_empty() { kept.push(KeptSave { name: save.name, needed_for }) }
   }
 
-  :sorted_saves(kept, @worker.keep_only(order.needed_saves(), first_protected))
+  :reviewed_saves(kept, @worker.keep_only(order.needed_saves(), first_protected))
 }
 
 fn Node.hear(edit self, from: Size, take reply: Reply) -> List<Effect> {

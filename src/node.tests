@@ -59,7 +59,7 @@ test "a node prunes only its own saves, and keeps the newest and those that a cr
   _ = nodes[0].receive(nodes[1].send("m1", 0), 1)
   for name in ["a1", "a2", "a3", "a4"] { _ = nodes[0].save(name) }
   effects = finish(edit nodes, nodes[0].prune(2))
-  expect effects.has(:sorted_saves([KeptSave { name: "start", needed_for: [1] }], ["a1", "a2"]))
+  expect effects.has(:reviewed_saves([KeptSave { name: "start", needed_for: [1] }], ["a1", "a2"]))
   expect save_names(nodes) == [["start", "a3", "a4"], ["start", "b1"]]
 
   // The next round protects no save.

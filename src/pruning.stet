@@ -36,7 +36,7 @@ pub fn Survey.outlook(self, worker: Size) -> Outlook? {
 
   Trace { line, dependencies } = try @recovery_line()
   everyone: List<Size> = List.filled_by(line.size, id => id)
-  var earliest = try @catch_up(List.filled(line.size, 0), everyone)
+  var earliest = try @step_forward(List.filled(line.size, 0), everyone)
   if everyone.any(id => earliest[id] >= @histories[id].saves.size) { return none }
   proof has_fallbacks(@histories, line, earliest, line.size)
   var fallbacks = List.filled(line.size, Size(0))
@@ -51,7 +51,7 @@ pub fn Survey.outlook(self, worker: Size) -> Outlook? {
     }
 
     earliest[worker] = max(earliest[worker], position)
-    earliest = try @catch_up(earliest, [worker])
+    earliest = try @step_forward(earliest, [worker])
     prove is_earliest_with(@histories, worker, position, earliest)
     for crashed, history in @histories {
       if earliest[crashed] < history.saves.size { fallbacks[crashed] = position }
@@ -100,7 +100,7 @@ spec fn is_required(histories: [History], start: [Size], line: [Size]) -> Bool {
 
 // Moves senders forward until they've sent all that has been received. Only the suspects may have
 // received more than that, and a worker that moves becomes a suspect itself.
-fn Survey.catch_up(self, start: [Size], suspects: [Size]) -> Line? {
+fn Survey.step_forward(self, start: [Size], suspects: [Size]) -> Line? {
   proved require is_line(@histories, start)
   proved require every receiver in 0..start.size {
     suspects.has(receiver) or has_no_orphans_at(@histories, start, receiver)

@@ -57,9 +57,10 @@ pub type Worker {
   // A worker never takes back a message without starting a new incarnation, and never returns to
   // an old one. So a message from abandoned work always carries an old incarnation. The messages
   // that survive a rollback keep their names, numbers and levels.
-  claim every method { @follows(old self) }
+  claim every method { @is_successor_of(old self) }
 
-pub spec fn Worker.follows(self, before: Worker) -> Bool {
+// It's the same worker. Its log has only grown, or else it was cut back in a new incarnation.
+pub spec fn Worker.is_successor_of(self, before: Worker) -> Bool {
   @id == before.id
     and @policy == before.policy
     and (@incarnation > before.incarnation and extends(@log, before.log)

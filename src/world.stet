@@ -157,7 +157,8 @@ pub fn World.new(worker_count: Size, policy: Policy = :free) -> World {
 pub fn World.send(edit self, id: Size, name: Str, to: Size) {
   var after = copy @nodes[id]
   message = after.send(name, to)
-  @record(id, after, [:resend(message)])
+  @record(id, after, [])
+  @messages.push(message)
 }
 
 pub fn World.save(edit self, id: Size, name: Str) {

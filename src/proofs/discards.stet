@@ -27,7 +27,7 @@ proof fn plans_agree_at(recoveries: [Recovery], index: Int) {
 }
 
 proof fn enough_is_kept(last: Recovery, next: Recovery) {
-  require last.is_valid(), last.plans_agree(), next.is_valid(), next.follows(last)
+  require last.is_valid(), last.plans_agree(), next.is_valid(), next.is_next_after(last)
   claim next.has_kept_enough()
 
   // The next line is settled, since it's the latest compatible one.
@@ -54,7 +54,7 @@ proof fn fallback_is_settled(
 }
 
 proof fn settled_is_kept(last: Recovery, next: Recovery, later: [Size]) {
-  require last.is_valid(), last.plans_agree(), next.follows(last)
+  require last.is_valid(), last.plans_agree(), next.is_next_after(last)
   require is_settled(last.all, last.ideal.line, next.all, later)
   claim next.has_kept_line(later)
 

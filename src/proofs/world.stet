@@ -77,7 +77,7 @@ spec fn is_step(before: Node, after: Node) -> Bool {
   after.worker.id == before.worker.id
     and after.worker.present.sent.size == before.worker.present.sent.size
     and after.round.is_at_least(before.round)
-    and after.worker.follows(before.worker)
+    and after.worker.is_successor_of(before.worker)
     and (before.phase is :paused
       or after.round.is_above(before.round)
       or after.phase is not :paused and after.worker.incarnation == before.worker.incarnation)
