@@ -1,7 +1,7 @@
 // Turns a round's survey into an order for each worker.
 import ./history { History }
 import ./line { Dependency, Outlook, Plan, Survey, is_outlook, is_plan, saves_left }
-import ./protocol { Fallback, Order, Round, is_part_of }
+import ./protocol { Need, Order, Round, is_part_of, sends_back }
 
 pub data Decision { orders: List<Order>, dependencies: List<Dependency> }
 
@@ -48,23 +48,20 @@ pub proof fn order_keeps_what_the_plan_does(
   } by {
     // If the worker stays where it is, that's a save, and its own crash would leave it there too.
     spec culprit = if fallback[worker] == plan.line[worker] { worker } else { crashed }
-    prove order.fallbacks.has(Fallback { crashed: culprit, position: fallback[worker] })
+    prove order.needs.has(Need { crashed: culprit, position: fallback[worker] })
   }
 }
 
 fn for_all(plan: Plan) -> Decision {
   claim every round: Round { result.matches(plan, round) }
 
-  var orders = plan.line.map(position => Order { position, fallbacks: [] })
+  var orders = plan.line.map(position => Order { position, needs: [] })
   for crashed, fallback in plan.fallbacks {
-    orders[crashed].fallbacks.push(Fallback { crashed, position: fallback[crashed] })
-
     // Most crashes move nobody, and it's much quicker to compare whole lines than each position.
-    if fallback == plan.line { continue }
-    for worker, position in fallback {
-      if position != plan.line[worker] and worker != crashed {
-        orders[worker].fallbacks.push(Fallback { crashed, position })
-      }
+    if fallback == plan.line {
+      orders[crashed].note_crash(crashed, crashed, fallback[crashed])
+    } else {
+      for worker, position in fallback { orders[worker].note_crash(worker, crashed, position) }
     }
   }
 
@@ -78,17 +75,18 @@ fn for_prune(outlook: Outlook, round: Round) -> Decision {
   }
 
   pruner = round.leader
-  var orders = outlook.line.map(position => Order { position, fallbacks: [] })
-  for crashed, position in outlook.fallbacks {
-    invariant every fallback: Fallback {
-      orders[pruner].fallbacks.has(fallback)
-        == (outlook.fallbacks[..crashed].get(fallback.crashed) == fallback.position
-          and (fallback.crashed == pruner or fallback.position != outlook.line[pruner]))
+  var orders = outlook.line.map(position => Order { position, needs: [] })
+  for crashed, position in outlook.positions {
+    invariant every plan: Plan {
+      if is_outlook(plan, pruner, outlook) {
+        every need: Need {
+          orders[pruner].needs.has(need)
+            == (need.crashed < crashed and sends_back(plan, pruner, need))
+        }
+      }
     }
 
-    if crashed == pruner or position != outlook.line[pruner] {
-      orders[pruner].fallbacks.push(Fallback { crashed, position })
-    }
+    orders[pruner].note_crash(pruner, crashed, position)
   }
 
   Decision { orders, dependencies: outlook.dependencies }

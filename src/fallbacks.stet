@@ -1,9 +1,9 @@
 // Finds the saves that a later recovery could need.
 //
-// It's enough to ask, for each worker, where everyone would go if just that one crashed now. Any
-// set of crashes, after any further work, leads each worker to one of those saves or to a newer
-// one. This is Wang, Chung, Lin and Fuchs's rule (1995), and unlike keeping everything from the
-// oldest possible line on, it also finds the useless saves in between.
+// It's enough to ask, for each worker, where everyone would go if just that one crashed now. That
+// line is its *fallback*. Any set of crashes, after any further work, leads each worker to one of
+// those saves or to a newer one. This is Wang, Chung, Lin and Fuchs's rule (1995), and unlike
+// keeping everything from the oldest possible line on, it also finds the useless saves in between.
 part of line
 
 // How many of a worker's saves are left once it's on the line.

@@ -70,9 +70,9 @@ fn plan_for(workers: [Worker]) -> Plan {
   survey = Survey.new(workers.map(each => each.history()))
   plan = survey.plan() else panic("there's always a plan")
   for id in 0..workers.size {
-    fallbacks = plan.fallbacks.map(fallback => fallback[id])
+    positions = plan.fallbacks.map(fallback => fallback[id])
     expect survey.outlook(id)
-      == Outlook { line: plan.line, dependencies: plan.dependencies, fallbacks }
+      == Outlook { line: plan.line, dependencies: plan.dependencies, positions }
   }
 
   plan

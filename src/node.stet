@@ -77,7 +77,7 @@ spec fn is_past(request: Request, phase: Phase) -> Bool {
   request is :pause and phase is not :paused or request is :restore(_) and phase is :working
 }
 
-// The worker is in the state that the order chose, and has just the saves on its fallbacks and any
+// The worker is in the state that the order chose, and has just the saves that are needed and any
 // that the round protects.
 pub spec fn has_carried_out(before: Worker, round: Round, order: Order, after: Worker) -> Bool {
   left = before.saves.first_items(order.position + 1)
@@ -333,8 +333,8 @@ fn Node.restore(edit self, order: Order) -> Effect {
   var kept = List<KeptSave>()
   for position, save in @worker.saves[..first_protected] {
     var needed_for = List<Size>()
-    for fallback in order.fallbacks {
-      if fallback.position == position { needed_for.push(fallback.crashed) }
+    for need in order.needs {
+      if need.position == position { needed_for.push(need.crashed) }
     }
 
     if not needed_for.is_empty() { kept.push(KeptSave { name: save.name, needed_for }) }

@@ -52,32 +52,32 @@ pub fn Body.kind(self) -> Text {
   }
 }
 
-// Where a worker would go back to if this one crashed next.
-pub data Fallback { crashed: Size, position: Size }
+// The position of the save that a worker would go back to, if this one crashed next.
+pub data Need { crashed: Size, position: Size }
 
 // These are positions in the history that the node reported.
-pub data Order {
-  position: Size,
-  // This leaves out any other worker whose crash wouldn't move this one.
-  fallbacks: List<Fallback>,
+pub data Order { position: Size, needs: List<Need> }
+
+// Notes where a crash would send this order's worker. Another worker's crash is left out if it
+// wouldn't move this one.
+pub fn Order.note_crash(edit self, worker: Size, crashed: Size, position: Size) {
+  if crashed == worker or position != @position { @needs.push(Need { crashed, position }) }
 }
 
-pub fn Order.needed_saves(self) -> List<Size> { @fallbacks.map(fallback => fallback.position) }
+pub fn Order.needed_saves(self) -> List<Size> { @needs.map(need => need.position) }
 
 // The crash would send the worker back to this position.
-pub spec fn sends_back(plan: Plan, worker: Int, fallback: Fallback) -> Bool {
-  plan.fallbacks.get(fallback.crashed)?.get(worker) == fallback.position
-    and (fallback.crashed == worker or plan.line.get(worker) != fallback.position)
+pub spec fn sends_back(plan: Plan, worker: Int, need: Need) -> Bool {
+  plan.fallbacks.get(need.crashed)?.get(worker) == need.position
+    and (need.crashed == worker or plan.line.get(worker) != need.position)
 }
 
 // The order is this worker's part of the plan. While another prunes, a worker keeps all its saves,
-// so it needn't be told its fallbacks.
+// so it isn't told which of them are needed.
 pub spec fn is_part_of(order: Order, plan: Plan, worker: Int, round: Round) -> Bool {
   plan.line.get(worker) == order.position
     and if round.cause is not :prune(_) or worker == round.leader {
-      every fallback: Fallback {
-        order.fallbacks.has(fallback) == sends_back(plan, worker, fallback)
-      }
+      every need: Need { order.needs.has(need) == sends_back(plan, worker, need) }
     }
 }
 

@@ -9,15 +9,15 @@ part of line
 pub data Outlook {
   line: Line,
   dependencies: List<Dependency>,
-  fallbacks: List<Size>,  // For each worker, where this one would go if that one crashed next.
+  positions: List<Size>,  // Where this worker is on each of the plan's fallbacks.
 }
 
 pub spec fn is_outlook(plan: Plan, worker: Int, outlook: Outlook) -> Bool {
   identical(outlook.line, plan.line)
     and identical(outlook.dependencies, plan.dependencies)
-    and outlook.fallbacks.size == plan.fallbacks.size
+    and outlook.positions.size == plan.fallbacks.size
     and every crashed, fallback in plan.fallbacks {
-      fallback.get(worker) == outlook.fallbacks[crashed]
+      fallback.get(worker) == outlook.positions[crashed]
     }
 }
 
@@ -39,13 +39,13 @@ pub fn Survey.outlook(self, worker: Size) -> Outlook? {
   var earliest = try @step_forward(List.filled(line.size, 0), everyone)
   if everyone.any(id => earliest[id] >= @histories[id].saves.size) { return none }
   proof has_fallbacks(@histories, line, earliest, line.size)
-  var fallbacks = List.filled(line.size, Size(0))
+  var positions = List.filled(line.size, Size(0))
   for position in 1..line[worker] + 1 {
     invariant is_earliest_with(@histories, worker, position - 1, earliest)
-    invariant fallbacks.size == line.size and every crashed in 0..line.size {
+    invariant positions.size == line.size and every crashed in 0..line.size {
       every fallback: Line {
         if is_fallback(@histories, line, crashed, fallback) {
-          fallbacks[crashed] == min(fallback[worker], position - 1)
+          positions[crashed] == min(fallback[worker], position - 1)
         }
       }
     }
@@ -54,11 +54,11 @@ pub fn Survey.outlook(self, worker: Size) -> Outlook? {
     earliest = try @step_forward(earliest, [worker])
     prove is_earliest_with(@histories, worker, position, earliest)
     for crashed, history in @histories {
-      if earliest[crashed] < history.saves.size { fallbacks[crashed] = position }
+      if earliest[crashed] < history.saves.size { positions[crashed] = position }
     }
   }
 
-  spec outlook = Outlook { line, dependencies, fallbacks }
+  spec outlook = Outlook { line, dependencies, positions }
   prove every all: List<Line> {
     if are_fallbacks(@histories, line, line.size, all) {
       any plan: Plan {
@@ -70,7 +70,7 @@ pub fn Survey.outlook(self, worker: Size) -> Outlook? {
     prove is_plan(@histories, plan) and is_outlook(plan, worker, outlook)
   }
 
-  Outlook { line, dependencies, fallbacks }
+  Outlook { line, dependencies, positions }
 }
 
 // Of the compatible lines that have the worker at this position or later, this is the earliest.
