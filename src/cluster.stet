@@ -177,7 +177,7 @@ fn Cluster.sum_up(edit self, id: Size, incarnation_before: Size, edit fate: Fate
   fate.resent.dedup()
   if after.incarnation == incarnation_before { return }
 
-  save = after.saves[after.saves.size - 1].name
+  save = after.newest_save().name
   at = @diaries[id].find_last_where(step => step is :saved(name) and name == save)
     else panic("every save is in the diary")
   fate.restored = save

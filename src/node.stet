@@ -172,7 +172,7 @@ pub fn Node.restart(edit self) -> List<Effect> {
   claim @worker.saves.last() is some(newest) and identical(@worker.present, newest.state)
 
   @worker.restart()
-  var effects: List<Effect> = [:restarted(@worker.saves[@worker.saves.size - 1].name)]
+  var effects: List<Effect> = [:restarted(@worker.newest_save().name)]
   effects + @start_round(:crash)
 }
 

@@ -244,9 +244,11 @@ fn Worker.add_save(edit self, name: Str) {
   @saves.edit_value(saves => saves.push(save))
 }
 
-fn Worker.has_unsaved_sends(self) -> Bool { @present.sent != @saves[@saves.size - 1].state.sent }
+fn Worker.has_unsaved_sends(self) -> Bool { @present.sent != @newest_save().state.sent }
 
-fn Worker.has_unsaved_work(self) -> Bool { @present.steps > @saves[@saves.size - 1].state.steps }
+pub fn Worker.newest_save(self) -> read Save {
+  @saves.last() else panic("a worker always has a save")
+}
 
 pub fn Worker.history(self) -> History {
   claim @has_history(result)
@@ -257,8 +259,10 @@ pub fn Worker.history(self) -> History {
 // Loses all that's in memory, and starts from the newest save.
 pub fn Worker.restart(edit self) {
   claim @incarnation > old @incarnation
-  claim identical(@saves, old @saves) and identical(@present, @saves[@saves.size - 1].state)
-  claim @level == @saves[@saves.size - 1].level and @stand_in is none
+  claim identical(@saves, old @saves) and @stand_in is none
+  claim @saves.last() is some(newest)
+    and identical(@present, newest.state)
+    and @level == newest.level
   claim @known_incarnations.is_empty()
 
   @known_incarnations = Frozen.of(List<Size>())
@@ -278,8 +282,7 @@ pub fn Worker.go_to(edit self, position: Size) {
     identical(self, old self)
   }
 
-  latest = if @has_unsaved_work() { @saves.size } else { @saves.size - 1 }
-  if position != latest { @restore(position) }
+  if position != @history().size() - 1 { @restore(position) }
 }
 
 fn Worker.restore(edit self, position: Size) {
@@ -298,13 +301,6 @@ fn Worker.restore(edit self, position: Size) {
 // Keeps the saves at these positions, and all those from `first_protected` on. Returns the names of
 // the others, which it discards.
 pub fn Worker.keep_only(edit self, positions: [Size], first_protected: Size) -> List<Text> {
-  claim every position in positions {
-    if position < (old @saves).size {
-      any save in @saves { identical(save, (old @saves)[position]) }
-    }
-  }
-
-  // It keeps no others, names just those, and changes nothing else.
   claim identical(@saves, saves_at(old @saves, positions, first_protected))
   claim result == names_not_at(old @saves, positions, first_protected)
   claim identical(self, Worker { ..old self, saves: @saves })
