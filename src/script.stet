@@ -1,4 +1,5 @@
 // Reads a script. Every mistake is found here, before anything runs.
+import ./characters { ends_in_word, has_control_character, single_spaced }
 import ./cluster { Trigger }
 import ./protocol { Cause, KeepCount }
 import ./worker
@@ -23,9 +24,10 @@ type Parser {
 
 pub fn parse(input: [u8]) -> Script {
   var parser = Parser {}, statements = List<Statement>()
-  for raw in input.split('\n') {
+  unmarked = input.strip_prefix(byte_order_mark) else input
+  for raw in unmarked.split('\n') {
     parser.line_number += 1
-    line = parser.without_comment(raw)
+    line = parser.statement_text(raw)
     if line.is_empty() { continue }
     if parser.ids.is_empty() {
       parser.declare_workers(line)
@@ -39,46 +41,22 @@ pub fn parse(input: [u8]) -> Script {
   Script { workers: parser.ids.keys(), statements }
 }
 
+const byte_order_mark = "\u{feff}"
 const missing_workers = "a script begins with a line such as 'workers ann bob'"
 
 fn Parser.mistake(self, problem: Str) -> Mistake { Mistake { line_number: @line_number, problem } }
 
-// Also leaves one space between words. Names are printed later, so they have to be safe to print.
-fn Parser.without_comment(self, raw: [u8]) -> Text {
-  unmarked = if @line_number == 1 { raw.strip_prefix("\u{feff}") else raw } else { raw }
-  (before, comment) = unmarked.cut('#')
+// Returns the words before the line's comment, with one space between them, if they're fit to use.
+fn Parser.statement_text(self, raw: [u8]) -> Text {
+  (before, comment) = raw.cut('#')
   text = before.utf8() else fail @mistake("this isn't UTF-8")
-  var line = single_spaced(text)
-
-  // Most lines are printable ASCII, and it's quicker not to decode those.
-  if not line.bytes.all(byte => byte is ' '..='~') {
-    line = single_spaced(with_ascii_spaces(line))
-    if line.chars.any(char => char.is_unsafe_to_print()) {
-      fail @mistake("this has a control character")
-    }
-  }
-
-  if comment is not none and text.chars.last() is some(last) and not last.is_space() {
+  line = single_spaced(text)
+  if has_control_character(line) { fail @mistake("this has a control character") }
+  if comment is not none and ends_in_word(text) {
     fail @mistake("a name can't contain #, and a comment needs a space before it")
   }
 
   line
-}
-
-fn single_spaced(text: Str) -> Text { text.words().list().join(" ") }
-
-// `Char.is_space` won't do here, since it includes some control characters, which are refused.
-fn is_unicode_space(char: Char) -> Bool {
-  char is '\u{a0}' | '\u{1680}' | '\u{2000}'..='\u{200a}' | '\u{202f}' | '\u{205f}' | '\u{3000}'
-}
-
-fn with_ascii_spaces(text: Str) -> Text {
-  var plain = ""
-  for char in text.chars {
-    plain.push_char(if is_unicode_space(char) { ' ' } else { char })
-  }
-
-  plain
 }
 
 fn Parser.declare_workers(edit self, line: Str) {
