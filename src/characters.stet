@@ -14,7 +14,17 @@ pub fn single_spaced(text: Str) -> Text {
   if text.is_ascii() { join_words(text) } else { join_words(with_ordinary_spaces(text)) }
 }
 
-fn join_words(text: Str) -> Text { text.words().list().join(" ") }
+// This is quicker than making a list of the words to join.
+fn join_words(text: Str) -> Text {
+  var joined = ""
+  joined.reserve(text.size)
+  for word in text.words() {
+    if not joined.is_empty() { joined.push(' ') }
+    joined.add(word)
+  }
+
+  joined
+}
 
 fn with_ordinary_spaces(text: Str) -> Text {
   var plain = ""

@@ -1,7 +1,7 @@
 // Runs the nodes on the simulated network, and watches what they do. It decides nothing for them.
 import ./network { Network }
 import ./node { Effect, KeptSave, Node }
-import ./protocol { Cause, KeepCount, Packet, Reason, Round }
+import ./protocol { Cause, KeepCount, Packet, PacketKind, Reason, Round }
 import ./worker { Message, Policy, Receipt }
 
 // Something that starts a round, at a number of ticks into an incident.
@@ -18,7 +18,7 @@ pub data Event { tick: Int, worker: Size, what: Happening }
 pub type Happening =
   | restarted(save: Text)
   | traced(List<Reason>)
-  | transmitted(kind: Text, to: Size, round: Round, is_lost: Bool)
+  | transmitted(kind: PacketKind, to: Size, round: Round, is_lost: Bool)
 
 // Where an incident left one worker.
 pub data Fate {
@@ -30,6 +30,10 @@ pub data Fate {
 }
 
 pub data Incident { events: List<Event>, fates: List<Fate> }
+
+fn Incident.note(edit self, tick: Int, id: Size, take what: Happening) {
+  @events.push(Event { tick, worker: id, what })
+}
 
 pub type Cluster {
   pub readonly nodes: List<Node>,
@@ -125,7 +129,13 @@ fn Cluster.is_quiet(self) -> Bool { @network.is_empty() and @nodes.all(each => e
 
 fn Cluster.advance(edit self, edit now: Int, edit incident: Incident) {
   now += 1
-  for id in 0..@nodes.size { @carry_out(now, id, @nodes[id].tick(), edit incident) }
+  for id in 0..@nodes.size {
+    effects = @nodes[id].tick()
+
+    // Nearly every tick has no effects, and it's quicker to skip those here.
+    if not effects.is_empty() { @carry_out(now, id, effects, edit incident) }
+  }
+
   for packet in @network.arriving(now) {
     @carry_out(now, packet.to, @nodes[packet.to].handle(packet), edit incident)
   }
@@ -139,34 +149,28 @@ fn Cluster.carry_out(
   edit incident: Incident,
 ) {
   for effect in take effects {
-    what: Happening = match take effect {
-      :transmit(packet) => @post(now, packet) else continue
-      :restarted(save) => :restarted(save)
-      :traced(reasons) => :traced(reasons)
+    match take effect {
+      :transmit(packet) => @post(now, packet, edit incident)
       :resend(message) => {
         @waiting.get_or_insert(message.name, []).push(message)
         incident.fates[id].resent.push(message)
-        continue
       }
+      :restarted(save) => incident.note(now, id, :restarted(save))
+      :traced(reasons) => incident.note(now, id, :traced(reasons))
       :reviewed_saves(kept, discarded) => {
         incident.fates[id].kept = kept
         incident.fates[id].discarded.append(discarded)
-        continue
       }
     }
-
-    incident.events.push(Event { tick: now, worker: id, what })
   }
 }
 
-fn Cluster.post(edit self, now: Int, take packet: Packet) -> Happening? {
-  if not @notes_packets {
-    _ = @network.post(now, packet)
-    return none
+fn Cluster.post(edit self, now: Int, take packet: Packet, edit incident: Incident) {
+  (kind, from, to, round) = (packet.body.kind(), packet.from, packet.to, packet.round)
+  is_lost = not @network.post(now, packet)
+  if @notes_packets {
+    incident.note(now, from, :transmitted(kind, to, round, is_lost))
   }
-
-  (kind, to, round) = (packet.body.kind(), packet.to, packet.round)
-  :transmitted(kind, to, round, not @network.post(now, packet))
 }
 
 // Works out the net effect on one worker, since an incident may have had several rounds.

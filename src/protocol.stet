@@ -41,14 +41,16 @@ pub type Body = request(Request) | reply(Reply)
 pub type Request = pause | restore(Order) | resume(Briefing)
 pub type Reply = paused(History) | restored(Standing) | resumed
 
-pub fn Body.kind(self) -> Text {
+pub type PacketKind = pause | restore | resume | paused | restored | resumed
+
+pub fn Body.kind(self) -> PacketKind {
   match self {
-    :request(:pause) => "pause"
-    :request(:restore(_)) => "restore"
-    :request(:resume(_)) => "resume"
-    :reply(:paused(_)) => "paused"
-    :reply(:restored(_)) => "restored"
-    :reply(:resumed) => "resumed"
+    :request(:pause) => :pause
+    :request(:restore(_)) => :restore
+    :request(:resume(_)) => :resume
+    :reply(:paused(_)) => :paused
+    :reply(:restored(_)) => :restored
+    :reply(:resumed) => :resumed
   }
 }
 

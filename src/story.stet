@@ -107,7 +107,7 @@ fn Story.explain_event(edit self, event: Event) {
       for reason in reasons { @say("  {@reason_text(reason)}") }
     }
     :transmitted(kind, to, round, is_lost) => {
-      route = "{name} -> {@names[to]}: {kind}{if is_lost { ", lost" } else { "" }}"
+      route = "{name} -> {@names[to]}: {kind.name}{if is_lost { ", lost" } else { "" }}"
       @say("[tick {event.tick}, {@names[round.leader]}'s round {round.number}] {route}")
     }
   }
