@@ -7,13 +7,13 @@ import ./cluster { Cluster, Trigger }
 import ./network { Network }
 import ./protocol { Cause }
 import ./script
-import ./story
+import ./story { Settings }
 import ./worker { Policy }
 
 // Runs a script, and fails the test if that goes over a limit.
 fn tell_within(limits: tasks.Limits, lines: [Text], policy: Policy = :free) -> Text {
   plot = script.parse(lines.join("\n"))
-  tasks.isolated(limits, () => story.tell(plot, Network.new(1, 10), false, policy: policy))
+  tasks.isolated(limits, () => story.tell(plot, Network.new(1, 10), Settings { policy }))
 }
 
 fn workers_line(count: Size) -> Text { "workers {List.filled_by(count, id => "w{id}").join(" ")}" }

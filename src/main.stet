@@ -4,7 +4,7 @@ import io
 import system
 import ./network { LossPercent, Network }
 import ./script
-import ./story
+import ./story { Settings }
 import ./worker { Policy }
 
 // Runs a script of messages, saves and crashes, and explains how far each worker rolls back.
@@ -29,8 +29,13 @@ fn main() -> u8 {
   options = cli.read<Options>("rollback") catch e { return cli.report(e) }
   input = io.reader_or_stdin(options.file?.path()).read_all() catch e { return report(2, "{e}") }
   plot = script.parse(input) catch e { return report(1, "line {e.line_number}: {e.problem}") }
-  link = Network.new(options.seed, options.loss)
-  text = story.tell(plot, link, options.packets, options.totals, options.policy)
+  settings = Settings {
+    policy: options.policy,
+    shows_packets: options.packets,
+    shows_totals: options.totals,
+  }
+
+  text = story.tell(plot, Network.new(options.seed, options.loss), settings)
   io.with_stdout(add => add(text)) catch e { return report(3, "the output is incomplete: {e}") }
 
   0

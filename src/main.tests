@@ -28,7 +28,7 @@ test "examples/domino.txt gives its whole output, from a file or from standard i
 }
 
 test "the network doesn't change the result" (seed: Int, loss: LossPercent) {
-  expect story.tell(script.parse(domino), Network.new(seed, loss), false).bytes == domino_output
+  expect story.tell(script.parse(domino), Network.new(seed, loss)).bytes == domino_output
 }
 
 test "--packets shows one round overtaking another" with scenarios {
@@ -79,6 +79,6 @@ test "a damaged script is refused, or else runs to its end" (position: u16, new_
   plot = script.parse(input) catch _ { return }
   _ = tasks.isolated(
     limits: tasks.Limits { cpu: :total(1s), memory: 1 << 28 },
-    () => story.tell(plot, Network.new(1, 10), true).size,
+    () => story.tell(plot, Network.new(1, 10), Settings { shows_packets: true }).size,
   )
 }

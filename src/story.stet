@@ -11,38 +11,39 @@ type Story { names: List<Text>, tallies: List<Tally>, line_number: Int = 0, text
 // What one worker has done. A later rollback or discard takes nothing off these.
 data Tally { saved: Int = 0, forced: Int = 0, skipped: Int = 0, undone: Int = 0 }
 
-pub fn tell(
-  plot: Script,
-  take network: Network,
-  shows_packets: Bool,
-  shows_totals: Bool = false,
+pub data Settings {
   policy: Policy = :free,
-) -> Text {
-  var nodes = Cluster.new(plot.workers.size, network, policy, shows_packets)
+  shows_packets: Bool = false,
+  shows_totals: Bool = false,
+}
+
+pub fn tell(plot: Script, take network: Network, settings: Settings = Settings {}) -> Text {
+  var cluster =
+    Cluster.new(plot.workers.size, network, settings.policy, notes_packets: settings.shows_packets)
   tallies = List.filled(plot.workers.size, Tally {})
   var story = Story { names: plot.workers, tallies }
   for statement in plot.statements {
     story.text.add("{statement.line_number}: {statement.text}\n")
     story.line_number = statement.line_number
-    story.perform(edit nodes, statement.action)
+    story.perform(edit cluster, statement.action)
   }
 
   story.text.add("At the end, {plot.workers[0]} tidies\n")
-  story.perform(edit nodes, :incident([Trigger { worker: 0, cause: :tidy, tick: 0 }]))
-  if shows_totals { story.report_totals() }
+  story.perform(edit cluster, :incident([Trigger { worker: 0, cause: :tidy, tick: 0 }]))
+  if settings.shows_totals { story.report_totals() }
   story.text
 }
 
 fn Story.say(edit self, line: Str) { @text.add("    {line}\n") }
 
-fn Story.perform(edit self, edit nodes: Cluster, action: Action) {
+fn Story.perform(edit self, edit cluster: Cluster, action: Action) {
   match action {
-    :send(from, message, to) => nodes.send(from, message, to)
-    :receive(to, message) => @deliver(edit nodes, to, message)
-    :save(owner, name) => @save(edit nodes, owner, name)
-    :prune(owner, count) => @prune(edit nodes, owner, count)
+    :send(from, message, to) => cluster.send(from, message, to)
+    :receive(to, message) => @deliver(edit cluster, to, message)
+    :save(owner, name) => @save(edit cluster, owner, name)
+    :prune(owner, count) => @prune(edit cluster, owner, count)
     :incident(triggers) => {
-      incident = nodes.run_incident(triggers)
+      incident = cluster.run_incident(triggers)
       for event in incident.events { @explain_event(event) }
       if triggers.any(trigger => trigger.cause is :crash) { @explain_rollbacks(incident) }
       @explain_saves(incident, triggers.any(trigger => trigger.cause is :tidy))
@@ -50,8 +51,8 @@ fn Story.perform(edit self, edit nodes: Cluster, action: Action) {
   }
 }
 
-fn Story.save(edit self, edit nodes: Cluster, owner: Size, name: Str) {
-  if nodes.save(owner, name) is some(stand_in) {
+fn Story.save(edit self, edit cluster: Cluster, owner: Size, name: Str) {
+  if cluster.save(owner, name) is some(stand_in) {
     @say("{@names[owner]} skips {name}: {stand_in} stands in for it.")
     @tallies[owner].skipped += 1
   } else {
@@ -59,8 +60,8 @@ fn Story.save(edit self, edit nodes: Cluster, owner: Size, name: Str) {
   }
 }
 
-fn Story.prune(edit self, edit nodes: Cluster, owner: Size, count: KeepCount) {
-  incident = nodes.prune(owner, count)
+fn Story.prune(edit self, edit cluster: Cluster, owner: Size, count: KeepCount) {
+  incident = cluster.prune(owner, count)
   for event in incident.events { @explain_event(event) }
   fate = incident.fates[owner]
   if fate.discarded.is_empty() {
@@ -72,8 +73,8 @@ fn Story.prune(edit self, edit nodes: Cluster, owner: Size, count: KeepCount) {
   @explain_kept(owner, fate.kept)
 }
 
-fn Story.deliver(edit self, edit nodes: Cluster, to: Size, message: Str) {
-  Delivery { receipts, forced } = nodes.deliver(message, @line_number)
+fn Story.deliver(edit self, edit cluster: Cluster, to: Size, message: Str) {
+  Delivery { receipts, forced } = cluster.deliver(message, @line_number)
   if forced is some(save) {
     why = "{message} has level {save.level}, and {@names[to]} had {save.level_before}"
     @say("{@names[to]} first saves {save.name}: {why}.")
@@ -82,7 +83,7 @@ fn Story.deliver(edit self, edit nodes: Cluster, to: Size, message: Str) {
 
   if receipts == [:accepted] { return }
   receiver = @names[to]
-  is_abandoned = nodes.is_abandoned(message)
+  is_abandoned = cluster.is_abandoned(message)
   if receipts.is_empty() {
     why = if is_abandoned { "its sender abandoned it" } else { "{receiver} has it already" }
     @say("No copy of {message} is on its way: {why}.")

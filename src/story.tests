@@ -3,7 +3,7 @@ import ./network { LossPercent }
 
 // What's said under the script's last line.
 fn last_reply(lines: [Str]) -> List<Text> {
-  text = tell(script.parse("workers ann bob\n{lines.join("\n")}"), Network.new(1, 20), false)
+  text = tell(script.parse("workers ann bob\n{lines.join("\n")}"), Network.new(1, 20))
   before_end = text.cut_text("At the end").0
   reply = before_end.cut_text("{lines.size + 1}: ").1 else panic("every line is echoed")
   reply.lines()[1..].map(line => "{line.trim()}")
@@ -87,8 +87,8 @@ test "a prune resends nothing, and a message in flight stays good" {
 }
 
 test "a prune's round is shown with the other packets" {
-  text =
-    tell(script.parse("workers ann bob\nann saves a1\nann prunes to 1"), Network.new(1, 0), true)
+  plot = script.parse("workers ann bob\nann saves a1\nann prunes to 1")
+  text = tell(plot, Network.new(1, 0), Settings { shows_packets: true })
   expect text.contains("3: ann prunes to 1\n    [tick 0, ann's round 1] ann -> ann: pause\n")
 }
 
@@ -115,7 +115,7 @@ fn random_script(seed: Int) -> Script {
 
 // The script's own lines, and those about forced saves, skips and totals.
 fn costs(plot: Script, policy: Policy, take network: Network) -> List<Text> {
-  text = tell(plot, network, false, true, policy)
+  text = tell(plot, network, Settings { policy, shows_totals: true })
   text.lines()
     .filter(
       line => [": w", " first saves ", " skips ", ", skipped "].any(mark => line.contains(mark))
@@ -152,9 +152,9 @@ fn recount(text: Str, who: Str) -> Text {
 
 test "the totals add up what was explained, and change nothing before them" (seed: Int) {
   (plot, policy) = (random_script(seed), each(Policy.all))
-  text = tell(plot, Network.new(seed, 20), false, false, policy)
+  text = tell(plot, Network.new(seed, 20), Settings { policy })
   shares = plot.workers.map(name => "    {name}: {recount(text, name)}")
-  expect tell(plot, Network.new(seed, 20), false, true, policy)
+  expect tell(plot, Network.new(seed, 20), Settings { policy, shows_totals: true })
     == "{text}In all: {recount(text, "w")}{shares.join("")}"
 }
 
@@ -162,7 +162,7 @@ test "the totals add up what was explained, and change nothing before them" (see
 fn outcomes(plot: Script, policy: Policy, seed: Int) -> List<Text> {
   marks = [" discards ", " can't ", " traces "]
   var found = List<Text>(), is_prune = false
-  text = tell(plot, Network.new(seed, 20), false, true, policy)
+  text = tell(plot, Network.new(seed, 20), Settings { policy, shows_totals: true })
   for line in text.lines() {
     if not line.starts_with(" ") { is_prune = line.contains("prunes") }
     if not is_prune and not marks.any(mark => line.contains(mark)) { found.push(line) }
