@@ -41,6 +41,7 @@ pub fn Survey.outlook(self, worker: Size) -> Outlook? {
   proof has_fallbacks(@histories, line, earliest, line.size)
   var positions = List.filled(line.size, Size(0))
   for position in 1..line[worker] + 1 {
+    // Each search goes on from where the last one ended.
     invariant is_earliest_with(@histories, worker, position - 1, earliest)
     invariant positions.size == line.size and every crashed in 0..line.size {
       every fallback: Line {
