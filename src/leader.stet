@@ -208,7 +208,23 @@ fn Leader.order_restores(edit self, round: Round) -> List<Reason> {
   survey = Survey.new(List.filled_by(@worker_count, worker => @reports[worker]))
   Decision { orders, dependencies } = decision.decide(survey, round)
     else panic("the saves that are kept always include a compatible set")
-  for worker, order in take orders { @unanswered[worker] = :restore(order) }
+  spec all = orders
+
+  // The survey's histories are the ones that the claims ask for.
+  prove are_reported(@reports, @worker_count, survey.histories)
+  for worker, order in take orders {
+    // Without these, the proof takes a long search.
+    invariant every to, request in @unanswered {
+      to < @worker_count and (to >= worker or @calls_for(round, to, request))
+    }
+
+    invariant every to in 0..worker {
+      @unanswered.get(to) is some(:restore(given)) and identical(given, all[to])
+    }
+
+    @unanswered[worker] = :restore(order)
+  }
+
   dependencies.map(dependency => @reason_for(dependency))
 }
 
