@@ -17,6 +17,37 @@ pub fn expect_output(args: Str, lines: [u8], output: Str) {
   })
 }
 
+test "the README's first example" with scenarios {
+  lines = """
+    workers ann bob
+    ann saves a1
+    bob saves b1
+    ann sends m1 to bob
+    bob receives m1
+    bob saves b2
+    ann crashes
+    """
+
+  expect_output("", lines, """
+    2: ann saves a1
+    3: bob saves b1
+    4: ann sends m1 to bob
+    5: bob receives m1
+    6: bob saves b2
+    7: ann crashes
+        ann restarts on another machine, from a1.
+        ann traces the dependencies:
+          bob can't use b2: it remembers m1, which ann sent after a1.
+        ann goes back to a1, and undoes: sent m1.
+        bob goes back to b1, and undoes: received m1, saved b2.
+        ann discards start, which no recovery can need.
+        bob discards start, which no recovery can need.
+    At the end, ann tidies
+        ann keeps a1, in case ann crashes.
+        bob keeps b1, in case bob crashes.
+    """)
+}
+
 test "examples/domino.txt gives its whole output, from a file or from standard input"
     with scenarios {
   expected = CommandResult { stdout: domino_output.utf8_lossy() }
